@@ -1,0 +1,21 @@
+# Notes
+
+## Open questions
+- **Does numbering start at 0 or at 1?** The spec doesn't say. Here it starts at 1 in every
+  generation, and a report numbered 0 is rejected with a message. Otherwise a machine that starts
+  at 1 would show a gap at 0 for ever.
+- **What if a number comes twice in one generation, with a different slot or quantity?** The spec
+  decides by the watermark and the gaps alone, so the first to arrive counts and the other is a
+  duplicate. A machine that restarts its numbering without raising its generation goes unnoticed.
+- **May a count be negative?** Here it may, since a sale can arrive before the refill that made it
+  possible. Refusing or clamping that sale would make the count depend on the order of arrival.
+
+## Rules that must always hold
+1. Each report changes stock exactly once, however late, often or out of order it arrives.
+2. A report is never mistaken for another. A number that's reused after a reset is new, and a
+   straggler from before the reset still fills its gap.
+3. The watermark is the highest number seen, and the gaps are exactly the numbers below it that
+   haven't arrived.
+4. A report that was acknowledged is never lost, whenever the process is killed.
+5. The counts and the duplicate tracking never disagree, whenever the process is killed.
+6. A line that's malformed or cut short changes nothing, so the real report still counts later.
