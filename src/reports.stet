@@ -1,0 +1,59 @@
+// A machine's report, and the line of text that it arrives as.
+import ./tracker { Sequence }
+
+pub type Generation = Int where it >= 0
+
+// The machine, generation and sequence number identify a report. `change` is positive for a refill
+// and negative for a sale.
+pub data Report {
+  machine: Text,
+  generation: Generation,
+  sequence: Sequence,
+  slot: Text,
+  change: Int,
+}
+
+pub table Problem | message: Str {
+  unfinished      | "it doesn't end with a newline, so it may have been cut short"
+  not_utf8        | "it isn't UTF-8"
+  field_count     | "expected MACHINE GENERATION SEQUENCE SLOT CHANGE"
+  bad_name        | "a name has a control character or an unusual space in it"
+  bad_generation  | "the generation must be a whole number from 0 to 2^63 - 1"
+  bad_sequence    | "the sequence number must be a whole number from 1 to 2^63 - 1"
+  bad_change      | "the change must be a whole number from -2^63 to 2^63 - 1"
+}
+
+const byte_order_mark = "\u{feff}"
+
+// An invisible character would make one machine look like two, and count its reports twice.
+fn parse_name(word: Str) -> Text {
+  for char in word.chars {
+    if char.is_unsafe_to_print() or char.is_space() or char == '\u{feff}' { fail Problem.bad_name }
+  }
+
+  word
+}
+
+// Reads a line with its newline, such as "lobby 1 42 A3 -1\n". Returns none if it's blank.
+pub fn parse(line: [u8]) -> Report? {
+  // If "-12" were cut to "-1" and applied, the whole report would later pass for a duplicate.
+  claim if succeeds and result is not none { line.last() == '\n' }
+
+  // Any line may have a byte-order mark, since the input may be several files joined together.
+  content = line.strip_prefix(byte_order_mark) else line
+  if content.trim().is_empty() { return none }
+  if line.last() != '\n' { fail Problem.unfinished }
+
+  text = content.utf8() else fail Problem.not_utf8
+  [machine, generation, sequence, slot, change] = text.words().list() else fail Problem.field_count
+  Report {
+    machine: parse_name(machine),
+    generation: Generation.of(parse_number(generation, :bad_generation))
+      else fail Problem.bad_generation,
+    sequence: Sequence.of(parse_number(sequence, :bad_sequence)) else fail Problem.bad_sequence,
+    slot: parse_name(slot),
+    change: parse_number(change, :bad_change),
+  }
+}
+
+fn parse_number(word: Str, problem: Problem) -> Int { word.to_int() else fail problem }

@@ -1,0 +1,43 @@
+const sale = Report { machine: "lobby", generation: 1, sequence: 42, slot: "A3", change: -12 }
+
+test "spacing, line endings, leading zeros and a byte-order mark make no difference" {
+  expect parse("lobby 1 42 A3 -12\n") == sale
+  expect parse("  lobby\t1  42 A3 -12 \r\n") == sale
+  expect parse("lobby 01 0042 A3 -12\n") == sale
+  expect parse("\u{feff}lobby 1 42 A3 -12\n") == sale
+  expect parse("café 0 1 棚 +5\n")
+    == Report { machine: "café", generation: 0, sequence: 1, slot: "棚", change: 5 }
+}
+
+test "a blank line holds no report" {
+  expect parse(each("\n", " \t\r\n", " ", "\u{feff}\n")) is none
+}
+
+test "a line that's cut short anywhere is rejected" {
+  line = "lobby 1 42 A3 -12\n"
+  expect parse(line.bytes[..each(1..line.size)]) fails :unfinished
+}
+
+test "each malformed line gets its own reason" {
+  expect parse([0xff, '\n']) fails :not_utf8
+  expect parse(each("m 1 1 A\n", "m 1 1 A 1 1\n")) fails :field_count
+  expect parse(
+    each("m\u{1b} 1 1 A 1\n", "m 1 1 A\u{a0} 1\n", "m\u{feff} 1 1 A 1\n")
+  ) fails :bad_name
+  expect parse("m {each("-1", "x", "9223372036854775808")} 1 A 1\n") fails :bad_generation
+  expect parse("m 1 {each("0", "-1", "1.0", "9223372036854775808")} A 1\n") fails :bad_sequence
+  expect parse("m 1 1 A {each("-", "1e3", "-9223372036854775809")}\n") fails :bad_change
+}
+
+test "any numbers in range are read back" (
+  generation: Generation,
+  sequence: Sequence,
+  change: Int,
+) {
+  expect parse("m {generation} {sequence} A {change}\n")
+    == Report { machine: "m", generation, sequence, slot: "A", change }
+}
+
+test "no line makes the parser panic" (start: List<u8>) {
+  _ = parse(concat([start, "\n"])) catch _ { none }
+}
