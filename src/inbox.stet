@@ -1,0 +1,105 @@
+// The stock counts and the duplicate tracking, which only ever change together.
+import ./reports { Generation, Report }
+import ./tracker { Tracker }
+
+// Trackers of old generations are kept for good, since a straggler can be any age. A count has 128
+// bits, so that no report is refused for the order in which it came: it would take 2^64 of the
+// largest changes to overflow one.
+pub type Machine {
+  pub readonly trackers: Map<Generation, Tracker> = Map(),
+  pub readonly counts: Map<Text, i128> = Map(),
+}
+
+pub type Inbox { pub readonly machines: Map<Text, Machine> = Map() }
+
+pub type Verdict = applied | duplicate
+
+pub spec fn is_same_report(a: Report, b: Report) -> Bool {
+  a.machine == b.machine and a.generation == b.generation and a.sequence == b.sequence
+}
+
+pub spec fn Inbox.has_seen(self, report: Report) -> Bool {
+  @machines.get(report.machine) is some(machine)
+    and machine.trackers.get(report.generation) is some(tracker)
+    and tracker.has_seen(report.sequence)
+}
+
+pub spec fn Inbox.stock(self, name: Text, slot: Text) -> Int {
+  machine = @machines.get(name) else return 0
+  count = machine.counts.get(slot) else return 0
+  count
+}
+
+spec fn change_to(report: Report, name: Text, slot: Text) -> Int {
+  if report.machine == name and report.slot == slot { report.change } else { 0 }
+}
+
+pub fn Inbox.new() -> Inbox {
+  claim every report: Report { not result.has_seen(report) }
+  claim every name: Text, slot: Text { result.stock(name, slot) == 0 }
+
+  Inbox {}
+}
+
+pub fn Inbox.is_new(self, report: Report) -> Bool {
+  claim result == not @has_seen(report)
+
+  machine = @machines.get(report.machine) else return true
+  tracker = machine.trackers.get(report.generation) else return true
+  tracker.is_new(report.sequence)
+}
+
+pub fn Inbox.apply(edit self, report: Report) -> Verdict {
+  claim (result is :duplicate) == (old self).has_seen(report)
+
+  // No report is forgotten, and none is taken for another.
+  claim every other: Report {
+    @has_seen(other) == (is_same_report(other, report) or (old self).has_seen(other))
+  }
+
+  // A new report changes its own slot and no other, and a duplicate changes none.
+  claim every name: Text, slot: Text {
+    @stock(name, slot)
+      == (old self).stock(name, slot)
+        + (if result is :applied { change_to(report, name, slot) } else { 0 })
+  }
+
+  edit machine = @machines.get_or_insert(report.machine, Machine {})
+  edit tracker = machine.trackers.get_or_insert(report.generation, Tracker.new())
+  if not tracker.admit(report.sequence) { return :duplicate }
+  machine.counts.get_or_insert(report.slot, 0) += report.change
+  :applied
+}
+
+// What `batch` should add to a slot: the change of the first copy of each report that's not in
+// `start`.
+spec fn total_of_new(start: Inbox, batch: [Report], name: Text, slot: Text) -> Int {
+  last = batch.last() else return 0
+  earlier = batch[..batch.size - 1]
+  is_repeat = start.has_seen(last) or any other in earlier { is_same_report(other, last) }
+  total_of_new(start, earlier, name, slot)
+    + (if is_repeat { 0 } else { change_to(last, name, slot) })
+}
+
+// Applies the reports in order, and returns a verdict for each.
+pub fn Inbox.apply_all(edit self, batch: [Report]) -> List<Verdict> {
+  claim result.size == batch.size
+  claim every at, report in batch {
+    (result[at] is :duplicate)
+      == ((old self).has_seen(report) or any other in batch[..at] { is_same_report(other, report) })
+  }
+
+  claim every report: Report {
+    @has_seen(report)
+      == ((old self).has_seen(report) or any other in batch { is_same_report(other, report) })
+  }
+
+  // Each report changes stock exactly once.
+  claim every name: Text, slot: Text {
+    @stock(name, slot) == (old self).stock(name, slot) + total_of_new(old self, batch, name, slot)
+  }
+
+  var verdicts = List<Verdict>()
+  for report in batch { verdicts.push(@apply(report)) }
+  verdicts
+}

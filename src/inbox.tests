@@ -1,0 +1,52 @@
+import random
+import ./samples { Sample, report }
+
+fn Inbox.count(self, name: Str, slot: Str) -> i128? { (try @machines.get(name)).counts.get(slot) }
+
+test "a repeat changes nothing, even if it names another slot and quantity" {
+  var inbox = Inbox.new()
+  expect inbox.apply_all([report("m 1 1 A 10"), report("m 1 1 A 10"), report("m 1 1 B 7")])
+    == [:applied, :duplicate, :duplicate]
+  expect inbox.count("m", "A") == 10
+  expect inbox.count("m", "B") is none
+}
+
+test "a reused number is new after a reset, and a straggler still fills its gap" {
+  var inbox = Inbox.new()
+  _ = inbox.apply_all([report("m 1 1 A 10"), report("m 1 3 A -1")])
+  expect inbox.apply_all([report("m 2 1 A -2"), report("m 2 2 A -1")]) == [:applied, :applied]
+  expect inbox.apply_all([report("m 1 2 A -3"), report("m 1 3 A -1")]) == [:applied, :duplicate]
+  expect inbox.count("m", "A") == 3
+  expect inbox.machines["m"].trackers[1].gaps().is_empty()
+}
+
+test "a count can go below zero, and beyond 64 bits" {
+  var inbox = Inbox.new()
+  for sequence in 1..=3 {
+    _ = inbox.apply(report("m 1 {sequence} A {Int.min_value()}"))
+  }
+
+  expect inbox.count("m", "A") == i128(Int.min_value()) * 3
+}
+
+test "however reports are repeated and shuffled, each counts once" (
+  samples: List<Sample>,
+  seed: u32,
+) {
+  var sent = samples.map(sample => sample.report())
+  sent.sort_by(each_one => (each_one.machine[..], each_one.generation, each_one.sequence))
+  sent.dedup_by(each_one => (copy each_one.machine, each_one.generation, each_one.sequence))
+
+  var rng = random.new(seed), arrived = List<Report>()
+  for original in sent { arrived.grow_by(1 + rng.below(3), original) }
+  rng.shuffle(edit arrived)
+
+  var inbox = Inbox.new()
+  expect inbox.apply_all(arrived).count(verdict => verdict is :applied) == sent.size
+  for original in sent {
+    in_slot =
+      sent.filter(other => other.machine == original.machine and other.slot == original.slot)
+    expect inbox.count(original.machine, original.slot) == in_slot.sum(other => i128(other.change))
+    expect not inbox.is_new(original)
+  }
+}
