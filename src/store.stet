@@ -1,0 +1,74 @@
+// Keeps an inbox in a folder, as a write-ahead log of the reports that it has accepted.
+//
+// The log doesn't hold the counts and the tracking as separate things. Replaying a report updates
+// both, and a record is replayed whole or not at all, so a crash can't leave them disagreeing.
+import bytes { Bytes }
+import error
+import server/wal
+import ./inbox { Inbox, Verdict }
+import ./reports { Report }
+
+const log_name = "inbox"
+
+type Record = reports(List<Report>)
+Record is Bytes { is_saved = true }
+
+// Returns false if the record can't be understood.
+fn replay(edit state: Inbox, record: [u8]) -> Bool {
+  match bytes.try_decode<Record>(record) else return false {
+    :reports(batch) => _ = state.apply_all(batch)
+  }
+
+  true
+}
+
+// Returns what the folder holds, without changing it or waiting for a writer.
+pub fn load(folder: Path) -> Inbox {
+  loop {
+    var state = Inbox.new()
+    wal.read(folder, log_name, record => replay(edit state, record)) catch e {
+      if e.cause is :busy { continue }  // A writer changed what was being read.
+      fail e
+    }
+
+    return state
+  }
+}
+
+pub unique type Store { state: Inbox, log: wal.BlockingLog }
+
+// Opens the store for writing, and creates it if it's missing. Only one process can have it open.
+pub fn open(folder: Path) -> Store {
+  var state = Inbox.new()
+  log = wal.open_blocking(folder, log_name, record => replay(edit state, record))
+  Store { state, log }
+}
+
+// Applies the batch, and returns a verdict for each report once all of them are safe on disk.
+pub fn Store.receive(edit self, batch: [Report]) -> List<Verdict> {
+  // A report is only answered if it was here already, or the log has confirmed a record with it.
+  claim if succeeds {
+    every report in batch {
+      (old @state).has_seen(report)
+        or any wal.BlockingLog.append(_, record) returned _ { holds(record, report) }
+    }
+  }
+
+  claim if fails { identical(@state, old @state) }
+
+  // After a crash on a full disk, what was replayed may not be durable yet. Calling one of those
+  // reports a duplicate would acknowledge it.
+  if not @log.repair() {
+    fail error.other("the disk has no room to recover the store")
+  }
+
+  fresh = batch.filter(report => @state.is_new(report))
+  if not fresh.is_empty() { @log.append(bytes.encode(Record.reports(fresh))) }
+  @state.apply_all(batch)
+}
+
+spec fn holds(record: [u8], report: Report) -> Bool {
+  any batch: List<Report> {
+    bytes.spells(record, Record.reports(batch)) and batch.has(report)
+  }
+}

@@ -1,0 +1,41 @@
+import system { FakeDisk }
+import ./samples { report }
+
+with Fs, Disk, FileInfo, FileControl = FakeDisk.new()
+
+// Ends a store as the end of its process would.
+fn Store.end(take self) { wal.ended(@log) }
+
+test "a reopened store knows what it has received" {
+  var first = open("stock")
+  expect first.receive([report("m 1 3 A -1"), report("m 1 1 A 10")]) == [:applied, :applied]
+  first.end()
+
+  var second = open("stock")
+  expect second.receive([report("m 1 3 A -1"), report("m 1 2 A -2")]) == [:duplicate, :applied]
+  expect load("stock").machines["m"].counts["A"] == 7
+}
+
+test "duplicates take no room on the disk" {
+  var store = open("stock")
+  _ = store.receive([report("m 1 1 A 10")])
+  files = copy Fs.files
+  expect store.receive([report("m 1 1 A 10")]) == [:duplicate]
+  expect Fs.files == files
+}
+
+test "a report that couldn't be saved is still new" {
+  var store = open("stock")
+  Fs.failing_syncs = 1
+  expect store.receive([report("m 1 1 A 10")]) fails error.Error { .. }
+  expect store.state.is_new(report("m 1 1 A 10"))
+  expect load("stock").machines.is_empty()
+}
+
+test "a record that can't be understood is damage, and isn't skipped" {
+  var store = open("stock")
+  store.log.append("not a record")
+  store.end()
+  expect load("stock") fails error.Error { cause: :damaged, .. }
+  expect open("stock") fails error.Error { cause: :damaged, .. }
+}
