@@ -1,0 +1,67 @@
+// Feeds lines of reports to a store, and answers each one on standard output.
+import io
+import ./reports { Problem, Report }
+import ./store { Store }
+
+// A line that isn't blank. A report is named by its position in the batch.
+type Line = report(at: Size) | rejected(number: Size, Problem)
+
+type Feed { lines_read: Size = 0, rejected: Size = 0 }
+
+// Saves the reports in these lines with one sync, and then answers them in order.
+fn Feed.handle(edit self, edit target: Store, text: [u8]) {
+  claim before io.write_stdout(_) { Store.receive returned _ }
+
+  var batch = List<Report>(), lines = List<Line>(), rest = text
+  while not rest.is_empty() {
+    size = if rest.find('\n') is some(newline) { newline + 1 } else { rest.size }
+    @lines_read += 1
+    parsed = reports.parse(rest[..size]) catch problem {
+      lines.push(:rejected(@lines_read, problem))
+      @rejected += 1
+      none
+    }
+
+    if parsed is some(report) {
+      lines.push(:report(batch.size))
+      batch.push(report)
+    }
+
+    rest = rest[size..]
+  }
+
+  verdicts = target.receive(batch)
+  var answers = ""
+  for line in lines {
+    match line {
+      // The verdict comes last, so that an answer that's cut short can't pass for another report's.
+      :report(at) => {
+        report = batch[at]
+        answers.add("{report.machine} {report.generation} {report.sequence} {verdicts[at].name}\n")
+      }
+      :rejected(number, problem) => answers.add("line {number} rejected: {problem.message}\n")
+    }
+  }
+
+  io.write_stdout(answers)
+}
+
+// Reads the input to its end, and returns the number of lines that were rejected. Whole lines are
+// answered as soon as they arrive, since a sender may wait for one answer before it sends more.
+pub fn run(edit target: Store, take input: io.Reader) -> Size {
+  claim never uses Stdout except [Feed.handle]
+
+  var feed = Feed {}, pending = List<u8>()
+  while input.next() is some(chunk) {
+    if chunk.find_last('\n') is some(newline) {
+      pending.extend(chunk[..=newline])
+      feed.handle(edit target, pending)
+      pending = copy chunk[newline + 1..]
+    } else {
+      pending.extend(chunk)
+    }
+  }
+
+  if not pending.is_empty() { feed.handle(edit target, pending) }
+  feed.rejected
+}
