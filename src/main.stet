@@ -3,12 +3,18 @@ import error
 import io
 import system
 import ./feed
+import ./inbox { Machine }
 import ./store
+import ./views
 
 // Applies vending machines' refill and sale reports to stock counts, each exactly once.
 type Command =
   // apply lines of MACHINE GENERATION SEQUENCE SLOT CHANGE
   | feed(store: cli.File, file: cli.File?)
+  // print each slot's stock
+  | counts(store: cli.File, machine: Text?)
+  // print each generation's watermark, and the numbers that are missing below it
+  | gaps(store: cli.File, machine: Text?)
 
 Command is cli.Cli
 
@@ -27,9 +33,24 @@ fn feed_store(folder: Path, file: Path?) -> u8 {
   complain(some_lines_rejected, "rejected {rejected.with_noun("line", "lines")}")
 }
 
+// Prints a view of every machine, or of just the one that's named.
+fn show(folder: Path, only: Text?, view: fn(Str, Machine) -> Text) -> u8 {
+  machines = store.load(folder).machines
+  if only is some(name) {
+    machine = machines.get(name) else fail error.other("no report has come from {name}")
+    io.write_stdout(view(name, machine))
+  } else {
+    io.with_stdout(add => for name in machines.keys().sorted() { add(view(name, machines[name])) })
+  }
+
+  0
+}
+
 fn run(command: Command) -> u8 {
   match command {
     :feed(folder, file) => feed_store(folder.path(), file?.path())
+    :counts(folder, machine) => show(folder.path(), machine, views.counts)
+    :gaps(folder, machine) => show(folder.path(), machine, views.gaps)
   }
 }
 

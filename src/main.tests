@@ -1,5 +1,7 @@
 // These tests run the real main on a simulated machine.
 import server/scenarios { CommandResult, becomes_true, read_file, run_command, start_command }
+import ./model
+import ./samples { Sample }
 
 // Runs a test's commands on a machine that has an empty store in the folder s.
 fn with_store(scene: fn()) {
@@ -82,5 +84,50 @@ test "feed stops when nobody reads its answers" with scenarios {
     feeder.close_output()
     feeder.type_text("m 1 1 A 10\n")
     expect feeder.wait_for_exit(1m) == 2
+  })
+}
+
+test "counts and gaps are sorted, and can be limited to one machine" with scenarios {
+  with_store(() => {
+    _ = run_command("feed s", input: "n 10 1 B 4\nn 9 9 A -1\nn 9 5 A -1\nn 9 7 B 1\nm 1 1 A 3\n")
+    expect run_command("counts s") == printed("m A 3\nn A -2\nn B 5\n")
+    expect run_command("counts s m") == printed("m A 3\n")
+    expect run_command("gaps s n")
+      == printed("n 9 watermark 9 missing 1-4,6,8\nn 10 watermark 1 missing none\n")
+  })
+}
+
+test "a mistyped store or machine is an error, and not an empty list" with scenarios {
+  with_store(() => {
+    view = each("counts", "gaps")
+    expect run_command("{view} s") == printed("")
+    expect run_command("{view} s m")
+      == CommandResult { exit_code: 2, stderr: "refill-inbox: no report has come from m\n" }
+    expect run_command("{view} t")
+      == CommandResult { exit_code: 2, stderr: "refill-inbox: there's no store in t\n" }
+  })
+}
+
+test "a running feed's reports can be viewed" with scenarios {
+  with_store(() => {
+    feeder = start_command("feed s")
+    feeder.type_text("m 1 2 A 10\n")
+    expect becomes_true(1s, () => feeder.stdout() == "m 1 2 applied\n")
+    expect run_command("counts s") == printed("m A 10\n")
+    expect run_command("gaps s") == printed("m 1 watermark 2 missing 1\n")
+    feeder.close_input()
+    expect feeder.wait_for_exit(1s) == 0
+  })
+}
+
+test "every command agrees with a simple model" (runs: [List<Sample>; 3]) with scenarios {
+  with_store(() => {
+    var accepted = List<Sample>()
+    for samples in runs {
+      answers = model.feed(edit accepted, samples)
+      expect run_command("feed s", input: model.input(samples)) == printed(answers)
+      expect run_command("counts s") == printed(model.counts(accepted))
+      expect run_command("gaps s") == printed(model.gaps(accepted))
+    }
   })
 }

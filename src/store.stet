@@ -28,6 +28,7 @@ pub fn load(folder: Path) -> Inbox {
     var state = Inbox.new()
     wal.read(folder, log_name, record => replay(edit state, record)) catch e {
       if e.cause is :busy { continue }  // A writer changed what was being read.
+      if e.cause is :missing { fail error.other("there's no store in {folder.display()}") }
       fail e
     }
 

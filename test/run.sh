@@ -23,3 +23,7 @@ lobby 2 1 applied' feed stock reports
 echo 'lobby 1 2 A3 -1' | expect 0 'lobby 1 2 applied' feed stock
 echo 'lobby' | expect 1 'line 1 rejected: expected MACHINE GENERATION SEQUENCE SLOT CHANGE' feed stock
 expect 2 '' feed stock missing
+expect 0 'lobby A3 6' counts stock
+expect 0 'lobby 1 watermark 4 missing 3
+lobby 2 watermark 1 missing none' gaps stock lobby
+expect 2 '' counts missing

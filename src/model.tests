@@ -1,0 +1,65 @@
+// What each command should print, worked out from a plain list of the accepted reports. It's
+// written from the spec, and calls none of the program's code.
+import ./samples { Sample }
+
+pub fn input(samples: [Sample]) -> Text {
+  samples.map(sample => "{id(sample)} {sample.slot.name} {sample.change}\n").join("")
+}
+
+pub fn id(sample: Sample) -> Text {
+  "{sample.machine.name} {sample.generation} {sample.sequence}"
+}
+
+pub fn feed(edit accepted: List<Sample>, samples: [Sample]) -> Text {
+  var answers = ""
+  for sample in samples {
+    if accepted.any(other => id(other) == id(sample)) {
+      answers.add("{id(sample)} duplicate\n")
+    } else {
+      accepted.push(sample)
+      answers.add("{id(sample)} applied\n")
+    }
+  }
+
+  answers
+}
+
+pub fn counts(accepted: [Sample]) -> Text {
+  var lines = ""
+  for machine in ["a", "b"] {
+    for slot in ["a", "b"] {
+      here = accepted.filter(sample => sample.machine.name == machine and sample.slot.name == slot)
+      if here.is_empty() { continue }
+      lines.add("{machine} {slot} {here.sum(sample => Int(sample.change))}\n")
+    }
+  }
+
+  lines
+}
+
+pub fn gaps(accepted: [Sample]) -> Text {
+  var lines = ""
+  for machine in ["a", "b"] {
+    for generation in 0..=2 {
+      seen = accepted
+        .filter(sample => sample.machine.name == machine and sample.generation == generation)
+        .map(sample => Int(sample.sequence))
+      highest = seen.max() else continue
+      lines.add("{machine} {generation} watermark {highest} missing {missing(seen, highest)}\n")
+    }
+  }
+
+  lines
+}
+
+fn missing(seen: [Int], highest: Int) -> Text {
+  var runs = List<Text>(), start = 1
+  for number in 1..=highest {
+    if not seen.has(number) { continue }
+    if start == number - 1 { runs.push("{start}") }
+    if start < number - 1 { runs.push("{start}-{number - 1}") }
+    start = number + 1
+  }
+
+  if runs.is_empty() { "none" } else { runs.join(",") }
+}
