@@ -44,6 +44,7 @@ fn Feed.handle(edit self, edit target: Store, text: [u8]) {
   }
 
   io.write_stdout(answers)
+  target.compact_if_due()
 }
 
 // Reads the input to its end, and returns the number of lines that were rejected. Whole lines are

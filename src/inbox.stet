@@ -1,4 +1,5 @@
 // The stock counts and the duplicate tracking, which only ever change together.
+import bytes { Bytes }
 import ./reports { Generation, Report }
 import ./tracker { Tracker }
 
@@ -9,6 +10,8 @@ pub type Machine {
   pub readonly trackers: Map<Generation, Tracker> = Map(),
   pub readonly counts: Map<Text, i128> = Map(),
 }
+
+pub Machine is Bytes
 
 pub type Inbox { pub readonly machines: Map<Text, Machine> = Map() }
 
@@ -102,4 +105,12 @@ pub fn Inbox.apply_all(edit self, batch: [Report]) -> List<Verdict> {
   var verdicts = List<Verdict>()
   for report in batch { verdicts.push(@apply(report)) }
   verdicts
+}
+
+// Puts back a machine that was saved whole. Returns false, and changes nothing, if the inbox
+// already has one with that name.
+pub fn Inbox.restore(edit self, name: Str, take machine: Machine) -> Bool {
+  if @machines.has(name) { return false }
+  @machines[name] = machine
+  true
 }

@@ -10,13 +10,19 @@ import ./views
 // Applies vending machines' refill and sale reports to stock counts, each exactly once.
 type Command =
   // apply lines of MACHINE GENERATION SEQUENCE SLOT CHANGE
-  | feed(store: cli.File, file: cli.File?)
+  | feed(store: cli.File, file: cli.File?, FeedOptions)
   // print each slot's stock
   | counts(store: cli.File, machine: Text?)
   // print each generation's watermark, and the numbers that are missing below it
   | gaps(store: cli.File, machine: Text?)
 
+data FeedOptions {
+  // let the log grow by at least this much before compacting it
+  compact_after: Size = store.default_compact_after,
+}
+
 Command is cli.Cli
+FeedOptions is cli.Cli { compact_after as "--compact-after BYTES" }
 
 const some_lines_rejected: u8 = 1
 const could_not_finish: u8 = 2
@@ -25,9 +31,9 @@ fn complain(exit_code: u8, message: Str) -> u8 {
   io.report(exit_code, "refill-inbox: {system.unquoted_line(message)}")
 }
 
-fn feed_store(folder: Path, file: Path?) -> u8 {
+fn feed_store(folder: Path, file: Path?, options: FeedOptions) -> u8 {
   input = io.reader_or_stdin(file)  // This comes first, so that a mistyped name creates no store.
-  var target = store.open(folder)
+  var target = store.open(folder, options.compact_after)
   rejected = feed.run(edit target, input)
   if rejected == 0 { return 0 }
   complain(some_lines_rejected, "rejected {rejected.with_noun("line", "lines")}")
@@ -48,7 +54,7 @@ fn show(folder: Path, only: Text?, view: fn(Str, Machine) -> Text) -> u8 {
 
 fn run(command: Command) -> u8 {
   match command {
-    :feed(folder, file) => feed_store(folder.path(), file?.path())
+    :feed(folder, file, options) => feed_store(folder.path(), file?.path(), options)
     :counts(folder, machine) => show(folder.path(), machine, views.counts)
     :gaps(folder, machine) => show(folder.path(), machine, views.gaps)
   }

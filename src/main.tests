@@ -120,12 +120,14 @@ test "a running feed's reports can be viewed" with scenarios {
   })
 }
 
-test "every command agrees with a simple model" (runs: [List<Sample>; 3]) with scenarios {
+test "every command agrees with a simple model" (runs: [List<Sample>; 3], compacts: Bool)
+    with scenarios {
+  command = if compacts { "feed s --compact-after 0" } else { "feed s" }
   with_store(() => {
     var accepted = List<Sample>()
     for samples in runs {
       answers = model.feed(edit accepted, samples)
-      expect run_command("feed s", input: model.input(samples)) == printed(answers)
+      expect run_command(command, input: model.input(samples)) == printed(answers)
       expect run_command("counts s") == printed(model.counts(accepted))
       expect run_command("gaps s") == printed(model.gaps(accepted))
     }

@@ -1,25 +1,31 @@
 // Keeps an inbox in a folder, as a write-ahead log of the reports that it has accepted.
 //
-// The log doesn't hold the counts and the tracking as separate things. Replaying a report updates
-// both, and a record is replayed whole or not at all, so a crash can't leave them disagreeing.
+// The counts and the tracking are never saved apart. Replaying a report updates both, a snapshot of
+// a machine holds both, and a record is replayed whole or not at all. So a crash can't leave them
+// disagreeing.
 import bytes { Bytes }
 import error
 import server/wal
-import ./inbox { Inbox, Verdict }
+import ./inbox { Inbox, Machine, Verdict }
 import ./reports { Report }
 
 const log_name = "inbox"
+pub const default_compact_after = 4 << 20
 
-type Record = reports(List<Report>)
+// A compacted log begins with a snapshot of each machine.
+type Record = reports(List<Report>) | snapshot(name: Text, Machine)
 Record is Bytes { is_saved = true }
 
 // Returns false if the record can't be understood.
 fn replay(edit state: Inbox, record: [u8]) -> Bool {
-  match bytes.try_decode<Record>(record) else return false {
-    :reports(batch) => _ = state.apply_all(batch)
+  decoded = bytes.try_decode<Record>(record) else return false
+  match take decoded {
+    :reports(batch) => {
+      _ = state.apply_all(batch)
+      true
+    }
+    :snapshot(name, machine) => state.restore(name, machine)
   }
-
-  true
 }
 
 // Returns what the folder holds, without changing it or waiting for a writer.
@@ -39,9 +45,12 @@ pub fn load(folder: Path) -> Inbox {
 pub unique type Store { state: Inbox, log: wal.BlockingLog }
 
 // Opens the store for writing, and creates it if it's missing. Only one process can have it open.
-pub fn open(folder: Path) -> Store {
+// The log is compacted once it has grown by `compact_after` bytes, or by the size of its snapshots
+// if that's more.
+pub fn open(folder: Path, compact_after: Size = default_compact_after) -> Store {
   var state = Inbox.new()
-  log = wal.open_blocking(folder, log_name, record => replay(edit state, record))
+  var log = wal.open_blocking(folder, log_name, record => replay(edit state, record))
+  log.set_checkpoint_size(compact_after)
   Store { state, log }
 }
 
@@ -66,6 +75,13 @@ pub fn Store.receive(edit self, batch: [Report]) -> List<Verdict> {
   fresh = batch.filter(report => @state.is_new(report))
   if not fresh.is_empty() { @log.append(bytes.encode(Record.reports(fresh))) }
   @state.apply_all(batch)
+}
+
+// If compacting fails, that's logged and the old log stays in use.
+pub fn Store.compact_if_due(edit self) {
+  @log.checkpoint_if_due(put => {
+    for name, machine in @state.machines { put(bytes.encode(Record.snapshot(name, machine))) }
+  })
 }
 
 spec fn holds(record: [u8], report: Report) -> Bool {

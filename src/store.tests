@@ -39,3 +39,34 @@ test "a record that can't be understood is damage, and isn't skipped" {
   expect load("stock") fails error.Error { cause: :damaged, .. }
   expect open("stock") fails error.Error { cause: :damaged, .. }
 }
+
+test "compaction keeps the log small, and keeps the counts and the gaps" {
+  var store = open("stock", compact_after: 1000)
+  _ = store.receive([report("m 1 5 B {Int.max_value()}"), report("m 1 9 B {Int.max_value()}")])
+  for sequence in 1..=2000 {
+    _ = store.receive([report("m 2 {sequence} A -1")])
+    store.compact_if_due()
+  }
+
+  store.end()
+  var records = 0
+  wal.read("stock", log_name, _ => {
+    records += 1
+    true
+  })
+
+  expect records < 50
+
+  var reopened = open("stock")
+  expect reopened.state.machines["m"].counts["A"] == -2000
+  expect reopened.state.machines["m"].counts["B"] == i128(Int.max_value()) * 2
+  expect reopened.receive([report("m 1 5 B 1"), report("m 1 6 B 1"), report("m 2 7 A -1")])
+    == [:duplicate, :applied, :duplicate]
+}
+
+test "a second snapshot of a machine is damage" {
+  var store = open("stock")
+  _ = store.receive([report("m 1 1 A 10")])
+  store.log.append(bytes.encode(Record.snapshot("m", store.state.machines["m"])))
+  expect load("stock") fails error.Error { cause: :damaged, .. }
+}

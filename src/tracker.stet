@@ -73,12 +73,69 @@ pub fn Tracker.admit(edit self, number: Sequence) -> Bool {
   true
 }
 
-// Returns the gaps in ascending order.
+// True if the gaps ascend, with a number that has arrived after each of them.
+spec fn are_in_order(gaps: [Gap], watermark: Int) -> Bool {
+  every at, gap in gaps {
+    1 <= gap.first <= gap.last < watermark and (at == 0 or gaps[at - 1].last + 1 < gap.first)
+  }
+}
+
 pub fn Tracker.gaps(self) -> List<Gap> {
+  claim are_in_order(result, @watermark)
   claim every number: Int {
     (any gap in result { gap.first <= number <= gap.last })
       == (1 <= number <= @watermark and not @has_seen(number))
   }
 
   @missing.iter().map((last, first) => Gap { first, last })
+}
+
+// A tracker as it's saved, with its gaps in ascending order.
+pub data Saved { watermark: Watermark, gaps: List<Gap> }
+
+// Returns none if the gaps aren't ones that a tracker could have had.
+fn restore(saved: Saved) -> Tracker? {
+  claim (result is not none) == are_in_order(saved.gaps, saved.watermark)
+  claim if result is some(tracker) {
+    tracker.watermark == saved.watermark and every number: Int {
+      tracker.has_seen(number)
+        == (1 <= number <= saved.watermark
+          and every gap in saved.gaps { not (gap.first <= number <= gap.last) })
+    }
+  }
+
+  var missing = sorted.SortedMap<Int, Int>.new(), after = 0
+  for at, gap in saved.gaps {
+    invariant missing.is_valid()
+    invariant are_in_order(saved.gaps[..at], saved.watermark)
+    invariant every entry in missing.entries() {
+      entry.key < after and saved.gaps[..at].has(Gap { first: entry.value, last: entry.key })
+    }
+
+    invariant every done in saved.gaps[..at] { missing.get(done.last) == done.first }
+    invariant every low in missing.entries() {
+      every high in missing.entries() {
+        if low.key < high.key { low.key + 1 < high.value }
+      }
+    }
+
+    invariant after == if at == 0 { 0 } else { saved.gaps[at - 1].last + 1 }
+
+    if not (after < gap.first <= gap.last < saved.watermark) { return none }
+    _ = missing.put(gap.last, gap.first)
+    after = gap.last + 1
+  }
+
+  Tracker { watermark: saved.watermark, missing }
+}
+
+pub Tracker is StandIn {
+  fn stand_in(self) -> Saved { Saved { watermark: @watermark, gaps: @gaps() } }
+  fn from_stand_in(take saved: Saved) -> Tracker? { restore(saved) }
+}
+
+pub proof fn saving_forgets_nothing(tracker: Tracker) {
+  claim Tracker.from_stand_in(tracker.stand_in()) is some(restored)
+    and restored.watermark == tracker.watermark
+    and every number: Int { restored.has_seen(number) == tracker.has_seen(number) }
 }

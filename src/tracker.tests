@@ -45,3 +45,15 @@ test "a tracker agrees with a plain set" (numbers: List<Small>) {
     expect tracker.gaps() == expected
   }
 }
+
+test "a saved tracker comes back the same" (numbers: List<Small>) {
+  original = tracker_after(numbers.map(number => Sequence(number)))
+  restored = restore(original.stand_in()) else panic("it was refused")
+  expect restored.watermark == original.watermark and restored.gaps() == original.gaps()
+}
+
+test "saved gaps that are backwards, out of range, out of order or touching are refused" {
+  (first, last) = each((7, 6), (6, 9), (1, 1), (4, 6), (5, 6))
+  gaps: List<Gap> = [Gap { first: 3, last: 4 }, Gap { first, last }]
+  expect restore(Saved { watermark: 9, gaps }) is none
+}
