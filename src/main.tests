@@ -1,5 +1,8 @@
 // These tests run the real main on a simulated machine.
-import server/scenarios { CommandResult, becomes_true, read_file, run_command, start_command }
+import server/scenarios {
+  CommandResult, becomes_true, check_all_or_nothing, check_concurrent, power_loss, read_file,
+  run_command, set_disk_fault, start_command,
+}
 import ./model
 import ./samples { Sample }
 
@@ -131,5 +134,124 @@ test "every command agrees with a simple model" (runs: [List<Sample>; 3], compac
       expect run_command("counts s") == printed(model.counts(accepted))
       expect run_command("gaps s") == printed(model.gaps(accepted))
     }
+  })
+}
+
+// Crashes and races
+
+// Each change is a different power of two, so a count shows which reports are in it, and how often.
+const first_reports = "m 1 1 A 1\nm 1 4 A 2\n"
+const later_reports = "m 2 1 A 4\nm 1 2 A 8\nm 1 4 A 2\nn 1 3 B 16\nn 1 7 B 32\nn 2 2 B 64\n"
+const views_of_store: List<Text> = ["counts s", "gaps s"]
+
+test "whatever fails, a batch is saved whole or not at all" with scenarios {
+  command = each("feed s", "feed s --compact-after 0")
+  with_store(() => {
+    _ = run_command("feed s", input: first_reports)
+
+    // A crash can leave old bytes in whichever log file compaction has retired.
+    logs: List<Text> = ["s/inbox.0", "s/inbox.1"]
+    check_all_or_nothing(command, input: later_reports, reads: views_of_store, ignored_files: logs)
+  })
+}
+
+test "two commands at once act as if one ran after the other" with scenarios {
+  compacting = "feed s --compact-after 0"
+  (first, second) = each(
+    (compacting, compacting),
+    (compacting, "counts s"),
+    (compacting, "gaps s"),
+    ("counts s", compacting),
+    ("gaps s", "feed s"),
+  )
+
+  with_store(() => {
+    _ = run_command("feed s", input: first_reports)
+    check_concurrent(
+      first,
+      second,
+      reads: views_of_store,
+      busy: ["another process is using"],
+      first_input: later_reports,
+      second_input: later_reports + "m 1 3 A 128\n",
+    )
+  })
+}
+
+fn stream() -> List<Sample> {
+  [
+    Sample { machine: :a, generation: 1, sequence: 3, slot: :a, change: 1 },
+    Sample { machine: :a, generation: 2, sequence: 3, slot: :a, change: 2 },
+    Sample { machine: :a, generation: 1, sequence: 1, slot: :a, change: 4 },
+    Sample { machine: :b, generation: 1, sequence: 2, slot: :a, change: 8 },
+  ]
+}
+
+// Sends the reports one at a time, and returns the answers that came before the feed ended.
+fn feed_slowly(samples: [Sample]) -> Text {
+  feeder = start_command("feed s --compact-after 0")
+  for sample in samples {
+    feeder.type_text(model.input([sample]))
+    scenarios.wait(1s)
+  }
+
+  feeder.close_input()
+  _ = feeder.wait_for_exit(1h)
+  feeder.stdout()
+}
+
+// The answers to `sent`, from a store that already has the first `kept` of them.
+fn answers_to(sent: [Sample], kept: Size) -> Text {
+  var accepted = copy sent[..kept]
+  model.feed(edit accepted, sent)
+}
+
+test "whatever fails, what was acknowledged is kept, and the counts match the gaps" with scenarios {
+  scenarios.run(main, autostart: false, () => {
+    sent = stream()
+    answers = simulate(() => feed_slowly(sent))
+
+    acknowledged = answers.count("\n")
+    expect answers == answers_to(sent[..acknowledged], kept: 0)
+
+    // A report that was written but never acknowledged may show here, until the power fails.
+    possible = List.filled_by(sent.size - acknowledged + 1, i => copy sent[..acknowledged + i])
+    expect possible.map(kept => model.counts(kept)).has(run_command("counts s").stdout)
+    expect possible.map(kept => model.gaps(kept)).has(run_command("gaps s").stdout)
+
+    // Once a feed has recovered the store, the counts, the gaps and the verdicts have to agree.
+    expect run_command("feed s").exit_code == 0
+    counts = run_command("counts s")
+    kept = possible.first_where(reports => counts == printed(model.counts(reports)))
+      else panic("an acknowledged report was lost, or one was counted twice")
+    expect run_command("gaps s") == printed(model.gaps(kept))
+    expect run_command("feed s", input: model.input(sent)) == printed(answers_to(sent, kept.size))
+
+    // Every report has now been acknowledged, if only as a duplicate.
+    power_loss()
+    expect run_command("counts s") == printed(model.counts(sent))
+    expect run_command("gaps s") == printed(model.gaps(sent))
+  })
+}
+
+test "nothing is acknowledged while the disk is full or failing" with scenarios {
+  with_store(() => {
+    set_disk_fault(each(:full, :error))
+    refused = run_command("feed s in")
+    expect refused.exit_code == 2 and refused.stdout == ""
+
+    set_disk_fault(:ok)
+    expect run_command("feed s in") == printed("m 1 1 applied\n")
+    expect run_command("counts s") == printed("m A 10\n")
+  })
+}
+
+test "a report that's acknowledged as a duplicate after a crash survives a power cut"
+    with scenarios {
+  with_store(() => {
+    _ = simulate(() => run_command("feed s in"))
+    expect run_command("feed s in").exit_code == 0
+    power_loss()
+    expect run_command("counts s") == printed("m A 10\n")
   })
 }
