@@ -42,12 +42,13 @@ fn feed_store(folder: Path, file: Path?, options: FeedOptions) -> u8 {
 // Prints a view of every machine, or of just the one that's named.
 fn show(folder: Path, only: Text?, view: fn(Str, Machine) -> Text) -> u8 {
   machines = store.load(folder).machines
-  if only is some(name) {
-    machine = machines.get(name) else fail error.other("no report has come from {name}")
-    io.write_stdout(view(name, machine))
-  } else {
-    io.with_stdout(add => for name in machines.keys().sorted() { add(view(name, machines[name])) })
-  }
+  names: List<Text> = if only is some(name) { [name] } else { machines.keys().sorted() }
+  io.with_stdout(
+    add => for name in names {
+      machine = machines.get(name) else fail error.other("no report has come from {name}")
+      add(view(name, machine))
+    }
+  )
 
   0
 }

@@ -106,8 +106,19 @@ test "a mistyped store or machine is an error, and not an empty list" with scena
     expect run_command("{view} s") == printed("")
     expect run_command("{view} s m")
       == CommandResult { exit_code: 2, stderr: "refill-inbox: no report has come from m\n" }
-    expect run_command("{view} t")
-      == CommandResult { exit_code: 2, stderr: "refill-inbox: there's no store in t\n" }
+    expect run_command("{view} t") == CommandResult {
+      exit_code: 2,
+      stderr: "refill-inbox: there's no store in t, or one of its files is missing\n",
+    }
+  })
+}
+
+test "a store that has lost its log isn't taken for an empty one" with scenarios {
+  with_store(() => {
+    _ = run_command("feed s in")
+    scenarios.remove_file("s/inbox.0")
+    refused = run_command(each("counts s", "feed s in"))
+    expect refused.exit_code == 2 and refused.stdout == ""
   })
 }
 

@@ -45,7 +45,11 @@ pub fn parse(line: [u8]) -> Report? {
   if line.last() != '\n' { fail Problem.unfinished }
 
   text = content.utf8() else fail Problem.not_utf8
-  [machine, generation, sequence, slot, change] = text.words().list() else fail Problem.field_count
+
+  // Count first, since a list of a huge line's words would take many times the line's memory.
+  if text.words().count() != 5 { fail Problem.field_count }
+  [machine, generation, sequence, slot, change] =
+    text.words().list() else panic("five were counted")
   Report {
     machine: parse_name(machine),
     generation: Generation.of(parse_number(generation, :bad_generation))

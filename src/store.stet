@@ -34,7 +34,10 @@ pub fn load(folder: Path) -> Inbox {
     var state = Inbox.new()
     wal.read(folder, log_name, record => replay(edit state, record)) catch e {
       if e.cause is :busy { continue }  // A writer changed what was being read.
-      if e.cause is :missing { fail error.other("there's no store in {folder.display()}") }
+      if e.cause is :missing {
+        fail error.other("there's no store in {folder.display()}, or one of its files is missing")
+      }
+
       fail e
     }
 
