@@ -1,0 +1,28 @@
+#!/bin/sh
+# Runs millions of reports through the built program, $PROGRAM, in the orders that cost it the most.
+set -eu
+
+same() { [ "$1" = "$2" ] || { echo "expected '$2', but got '$1'"; exit 1; }; }
+
+# A million gaps in one generation, made from the top down, and then filled in a scattered order.
+awk 'BEGIN { for (n = 2000000; n > 0; n -= 2) print "m 1", n, "A 3" }' > evens
+awk 'BEGIN { for (i = 0; i < 1000000; i++) print "m 1", i * 7919 % 1000000 * 2 + 1, "A -1" }' > odds
+same "$("$PROGRAM" feed one evens | grep -c applied)" 1000000
+same "$("$PROGRAM" gaps one | tr ',' '\n' | grep -c .)" 1000000
+same "$(cat odds evens | "$PROGRAM" feed one | grep -c applied)" 1000000
+same "$("$PROGRAM" counts one)" 'm A 2000000'
+same "$("$PROGRAM" gaps one)" 'm 1 watermark 2000000 missing none'
+
+# 20,000 machines, each with two generations and 50 slots.
+awk 'BEGIN {
+  for (n = 50; n > 0; n--) for (g = 1; g <= 2; g++) for (m = 0; m < 20000; m++) print m, g, n, n, g
+}' > fleet-reports
+same "$("$PROGRAM" feed fleet fleet-reports | grep -c applied)" 2000000
+same "$("$PROGRAM" counts fleet | grep -c ' 3$')" 1000000
+same "$("$PROGRAM" gaps fleet | grep -c 'watermark 50 missing none$')" 40000
+
+# With no gaps to remember, the files stay small however many reports have come.
+awk 'BEGIN { for (n = 1; n <= 2000000; n++) print "m 1", n, "A 1" }' | "$PROGRAM" feed steady > answers
+same "$("$PROGRAM" counts steady)" 'm A 2000000'
+size=$(cat steady/* | wc -c)
+[ "$size" -lt 6000000 ] || { echo "the store takes $size bytes"; exit 1; }
