@@ -102,6 +102,11 @@ pub fn Inbox.apply_all(edit self, batch: [Report]) -> List<Verdict> {
     @stock(name, slot) == (old self).stock(name, slot) + total_of_new(old self, batch, name, slot)
   }
 
+  // Sending reports again never moves a count.
+  claim if every report in batch { (old self).has_seen(report) } {
+    every name: Text, slot: Text { @stock(name, slot) == (old self).stock(name, slot) }
+  }
+
   var verdicts = List<Verdict>()
   for report in batch { verdicts.push(@apply(report)) }
   verdicts
@@ -110,6 +115,10 @@ pub fn Inbox.apply_all(edit self, batch: [Report]) -> List<Verdict> {
 // Puts back a machine that was saved whole. Returns false, and changes nothing, if the inbox
 // already has one with that name.
 pub fn Inbox.restore(edit self, name: Str, take machine: Machine) -> Bool {
+  claim every report: Report {
+    if (old self).has_seen(report) { @has_seen(report) }
+  }
+
   if @machines.has(name) { return false }
   @machines[name] = machine
   true

@@ -67,6 +67,13 @@ pub fn Store.receive(edit self, batch: [Report]) -> List<Verdict> {
     }
   }
 
+  // A report that was here already is never applied again.
+  claim if succeeds {
+    result.size == batch.size and every at, report in batch {
+      if (old @state).has_seen(report) { result[at] is :duplicate }
+    }
+  }
+
   claim if fails { identical(@state, old @state) }
 
   // After a crash on a full disk, what was replayed may not be durable yet. Calling one of those
