@@ -115,6 +115,11 @@ pub fn Inbox.apply_all(edit self, batch: [Report]) -> List<Verdict> {
 // Puts back a machine that was saved whole. Returns false, and changes nothing, if the inbox
 // already has one with that name.
 pub fn Inbox.restore(edit self, name: Str, take machine: Machine) -> Bool {
+  claim result == not (old @machines).has(name)
+  claim if result {
+    @machines.get(name) is some(restored) and identical(restored, old machine)
+  }
+
   claim every report: Report {
     if (old self).has_seen(report) { @has_seen(report) }
   }
