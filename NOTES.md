@@ -19,3 +19,20 @@
 4. A report that was acknowledged is never lost, whenever the process is killed.
 5. The counts and the duplicate tracking never disagree, whenever the process is killed.
 6. A line that's malformed or cut short changes nothing, so the real report still counts later.
+
+## Other rules
+- A report's line has to end with a newline, even the last one, or it may have been cut short.
+- Spaces or tabs separate the fields. Blank lines, CR LF and a byte-order mark are accepted.
+- A name is any UTF-8 word with no control characters or spaces. Names are compared and sorted byte
+  by byte, so `A3` and `a3` are different slots.
+- A generation is from 0 to 2^63 - 1, and generations may arrive in any order. A change is any
+  64-bit integer, and a change of 0 still uses up its number.
+- A slot starts at 0, and a reset doesn't clear it.
+- Old generations and their gaps are never forgotten, since a straggler can be any age.
+- Reports that are missing above the watermark, such as the last ones before a reset, can't be known
+  of, and aren't listed as gaps. They still count when they arrive.
+- `counts` and `gaps` fail for a store that doesn't exist, or a machine that has never reported.
+- They may show a report that was written but not yet acknowledged, which a power cut can undo.
+- A damaged log is refused. But damage to its very last record looks like a crash, so the next feed
+  drops that record, says so, and keeps its bytes in `inbox.torn`.
+  A log that was cut short from outside, as by an unfinished copy, opens without its later records.
