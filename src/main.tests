@@ -122,6 +122,20 @@ test "a store that has lost its log isn't taken for an empty one" with scenarios
   })
 }
 
+test "a changed byte in an earlier record is refused, and not skipped" with scenarios {
+  with_store(() => {
+    _ = run_command("feed s", input: "lobby 1 1 A 10\n")
+    _ = run_command("feed s in")
+    var log = scenarios.read_file_bytes("s/inbox.0") else panic("there's no log")
+    at = log.find_bytes("lobby") else panic("the report isn't in the log")
+    log[at] = 'h'
+    scenarios.write_file("s/inbox.0", log)
+
+    refused = run_command(each("counts s", "feed s in"))
+    expect refused.exit_code == 2 and refused.stdout == "" and refused.stderr.contains("damaged")
+  })
+}
+
 test "a running feed's reports can be viewed" with scenarios {
   with_store(() => {
     feeder = start_command("feed s")
