@@ -280,3 +280,28 @@ test "a report that's acknowledged as a duplicate after a crash survives a power
     expect run_command("counts s") == printed("m A 10\n")
   })
 }
+
+test "a report that was never synced isn't acknowledged while there's no room to recover it"
+    with scenarios {
+  with_store(() => {
+    // The feed is killed after it has written the report, and before the sync ends.
+    feeder = start_command("feed s")
+    scenarios.wait(1s)
+    set_disk_fault(:slow(1m))
+    feeder.type_text("m 1 1 A 10\n")
+    scenarios.wait(1s)
+    feeder.signal(:kill)
+    set_disk_fault(:full)
+    expect feeder.stdout() == ""
+    expect run_command("counts s") == printed("m A 10\n")
+
+    refused = run_command("feed s in")
+    expect refused.exit_code == 2 and refused.stdout == ""
+    expect refused.stderr.ends_with("refill-inbox: the disk has no room to recover the store\n")
+
+    set_disk_fault(:ok)
+    expect run_command("feed s in").stdout == "m 1 1 duplicate\n"
+    power_loss()
+    expect run_command("counts s") == printed("m A 10\n")
+  })
+}

@@ -77,7 +77,9 @@ pub fn Store.receive(edit self, batch: [Report]) -> List<Verdict> {
   claim if fails { identical(@state, old @state) }
 
   // After a crash on a full disk, what was replayed may not be durable yet. Calling one of those
-  // reports a duplicate would acknowledge it.
+  // reports a duplicate would acknowledge it, so nothing is answered until the log is repaired.
+  claim if succeeds { last wal.BlockingLog.repair returned true }
+
   if not @log.repair() {
     fail error.other("the disk has no room to recover the store")
   }
