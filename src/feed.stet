@@ -8,12 +8,35 @@ type Line = report(at: Size) | rejected(number: Size, Problem)
 
 type Feed { lines_read: Size = 0, rejected: Size = 0 }
 
+spec fn line_count(text: [u8]) -> Int {
+  text.count(byte => byte == '\n') + (if text.is_empty() or text.last() == '\n' { 0 } else { 1 })
+}
+
 // Saves the reports in these lines with one sync, and then answers them in order.
 fn Feed.handle(edit self, edit target: Store, text: [u8]) {
   claim before io.write_stdout(_) { Store.receive returned _ }
 
+  // Both counts carry on from the batch before.
+  claim @lines_read == old @lines_read + line_count(text)
+  claim @rejected >= old @rejected and (@rejected > old @rejected) == reports.parse failed _
+
+  // The store gets every report that was read, and nothing from a line that was rejected.
+  claim before Store.receive(_, batch) {
+    every report in batch {
+      any reports.parse(_) returned parsed { parsed == report }
+    }
+  }
+
+  claim before Store.receive(_, batch) {
+    every reports.parse(_) returned parsed {
+      if parsed is some(report) { batch.has(report) }
+    }
+  }
+
   var batch = List<Report>(), lines = List<Line>(), rest = text
   while not rest.is_empty() {
+    invariant @lines_read + line_count(rest) == old @lines_read + line_count(text)
+
     size = if rest.find('\n') is some(newline) { newline + 1 } else { rest.size }
     @lines_read += 1
     parsed = reports.parse(rest[..size]) catch problem {
@@ -51,6 +74,7 @@ fn Feed.handle(edit self, edit target: Store, text: [u8]) {
 // answered as soon as they arrive, since a sender may wait for one answer before it sends more.
 pub fn run(edit target: Store, take input: io.Reader) -> Size {
   claim never uses Stdout except [Feed.handle]
+  claim if succeeds { (result > 0) == reports.parse failed _ }
 
   var feed = Feed {}, pending = List<u8>()
   while input.next() is some(chunk) {

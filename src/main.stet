@@ -4,6 +4,7 @@ import io
 import system
 import ./feed
 import ./inbox { Machine }
+import ./reports
 import ./store
 import ./views
 
@@ -32,6 +33,10 @@ fn complain(exit_code: u8, message: Str) -> u8 {
 }
 
 fn feed_store(folder: Path, file: Path?, options: FeedOptions) -> u8 {
+  claim if succeeds {
+    result == if reports.parse failed _ { some_lines_rejected } else { 0 }
+  }
+
   input = io.reader_or_stdin(file)  // This comes first, so that a mistyped name creates no store.
   var target = store.open(folder, options.compact_after)
   rejected = feed.run(edit target, input)

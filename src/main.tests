@@ -58,6 +58,22 @@ test "each line is answered as it arrives, even if it comes in pieces" with scen
   })
 }
 
+test "line numbers and rejections carry on from one batch to the next" with scenarios {
+  with_store(() => {
+    feeder = start_command("feed s")
+    for batch in ["m 1 1 A 10\nbad\n", "\nbad\n", "m 1 2 A -1\n"] {
+      feeder.type_text(batch)
+      scenarios.wait(1s)
+    }
+
+    feeder.close_input()
+    expect feeder.wait_for_exit(1s) == 1
+    reason = "rejected: expected MACHINE GENERATION SEQUENCE SLOT CHANGE"
+    expect feeder.stdout() == "m 1 1 applied\nline 2 {reason}\nline 4 {reason}\nm 1 2 applied\n"
+    expect feeder.stderr() == "refill-inbox: rejected 2 lines\n"
+  })
+}
+
 test "a second feed is refused while one is running" with scenarios {
   with_store(() => {
     feeder = start_command("feed s")
@@ -159,6 +175,29 @@ test "every command agrees with a simple model" (runs: [List<Sample>; 3], compac
       expect run_command("counts s") == printed(model.counts(accepted))
       expect run_command("gaps s") == printed(model.gaps(accepted))
     }
+  })
+}
+
+type PieceSize = Int where 1 <= it <= 40
+
+test "however the input is cut into pieces, a feed agrees with the model" (
+  lines: List<model.Line>,
+  piece_size: PieceSize,
+) with scenarios {
+  with_store(() => {
+    feeder = start_command("feed s")
+    input = lines.map(line => line.text()).join("")
+    for piece in input.bytes.chunks(piece_size) {
+      feeder.type_bytes(piece)
+      scenarios.wait(10ms)
+    }
+
+    feeder.close_input()
+    var accepted = List<Sample>()
+    expect feeder.wait_for_exit(1s) == if lines.any(line => line is :malformed(_)) { 1 } else { 0 }
+    expect feeder.stdout() == model.feed_lines(edit accepted, lines)
+    expect run_command("counts s") == printed(model.counts(accepted))
+    expect run_command("gaps s") == printed(model.gaps(accepted))
   })
 }
 

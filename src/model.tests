@@ -24,6 +24,32 @@ pub fn feed(edit accepted: List<Sample>, samples: [Sample]) -> Text {
   answers
 }
 
+// A line of input. One that's `malformed` has a report's number, but lacks its change.
+pub type Line = report(Sample) | malformed(Sample) | blank
+
+pub fn Line.text(self) -> Text {
+  match self {
+    :report(sample) => input([sample])
+    :malformed(sample) => "{id(sample)} {sample.slot.name}\n"
+    :blank => "\n"
+  }
+}
+
+pub fn feed_lines(edit accepted: List<Sample>, lines: [Line]) -> Text {
+  var answers = ""
+  for at, line in lines {
+    match line {
+      :report(sample) => answers.add(feed(edit accepted, [sample]))
+      :malformed(_) => {
+        answers.add("line {at + 1} rejected: expected MACHINE GENERATION SEQUENCE SLOT CHANGE\n")
+      }
+      :blank => {}
+    }
+  }
+
+  answers
+}
+
 pub fn counts(accepted: [Sample]) -> Text {
   var lines = ""
   for machine in ["a", "b"] {
