@@ -84,23 +84,33 @@ spec fn total_of_new(start: Inbox, batch: [Report], name: Text, slot: Text) -> I
     + (if is_repeat { 0 } else { change_to(last, name, slot) })
 }
 
+// True if this is `start` after `batch` has arrived: it has seen those reports and no others, and
+// each of them has changed stock exactly once.
+pub spec fn Inbox.is_after(self, start: Inbox, batch: [Report]) -> Bool {
+  is_tracked = every report: Report {
+    @has_seen(report)
+      == (start.has_seen(report) or any other in batch { is_same_report(other, report) })
+  }
+
+  is_counted = every name: Text, slot: Text {
+    @stock(name, slot) == start.stock(name, slot) + total_of_new(start, batch, name, slot)
+  }
+
+  is_tracked and is_counted
+}
+
+// True if each report is called a duplicate exactly when it's in `start` or earlier in `batch`.
+pub spec fn are_right(verdicts: [Verdict], start: Inbox, batch: [Report]) -> Bool {
+  verdicts.size == batch.size and every at, report in batch {
+    (verdicts[at] is :duplicate)
+      == (start.has_seen(report) or any other in batch[..at] { is_same_report(other, report) })
+  }
+}
+
 // Applies the reports in order, and returns a verdict for each.
 pub fn Inbox.apply_all(edit self, batch: [Report]) -> List<Verdict> {
-  claim result.size == batch.size
-  claim every at, report in batch {
-    (result[at] is :duplicate)
-      == ((old self).has_seen(report) or any other in batch[..at] { is_same_report(other, report) })
-  }
-
-  claim every report: Report {
-    @has_seen(report)
-      == ((old self).has_seen(report) or any other in batch { is_same_report(other, report) })
-  }
-
-  // Each report changes stock exactly once.
-  claim every name: Text, slot: Text {
-    @stock(name, slot) == (old self).stock(name, slot) + total_of_new(old self, batch, name, slot)
-  }
+  claim are_right(result, old self, batch)
+  claim @is_after(old self, batch)
 
   // Sending reports again never moves a count.
   claim if every report in batch { (old self).has_seen(report) } {
@@ -108,7 +118,14 @@ pub fn Inbox.apply_all(edit self, batch: [Report]) -> List<Verdict> {
   }
 
   var verdicts = List<Verdict>()
-  for report in batch { verdicts.push(@apply(report)) }
+  for at, report in batch {
+    // The prover can find these two by itself, but only after a long search.
+    invariant are_right(verdicts, old self, batch[..at])
+    invariant @is_after(old self, batch[..at])
+
+    verdicts.push(@apply(report))
+  }
+
   verdicts
 }
 

@@ -67,13 +67,18 @@ pub fn Store.receive(edit self, batch: [Report]) -> List<Verdict> {
     }
   }
 
-  // A report that was here already is never applied again.
-  claim if succeeds {
-    result.size == batch.size and every at, report in batch {
-      if (old @state).has_seen(report) { result[at] is :duplicate }
-    }
+  // The log gets one record at most, with nothing in it but the batch's new reports.
+  claim wal.BlockingLog.append.calls.size <= 1
+  claim before wal.BlockingLog.append(_, record) {
+    bytes.spells(record, Record.reports(batch.filter(report => not (old @state).has_seen(report))))
   }
 
+  // A new report is answered `applied` and changes its slot, and a repeat does neither.
+  claim if succeeds { inbox.are_right(result, old @state, batch) }
+  claim if succeeds { @state.is_after(old @state, batch) }
+
+  // Only the disk can make it fail, and then nothing changes.
+  claim fails == (wal.BlockingLog.repair returned false or wal.BlockingLog.append failed _)
   claim if fails { identical(@state, old @state) }
 
   // After a crash on a full disk, what was replayed may not be durable yet. Calling one of those
