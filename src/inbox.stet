@@ -21,16 +21,19 @@ pub spec fn is_same_report(a: Report, b: Report) -> Bool {
   a.machine == b.machine and a.generation == b.generation and a.sequence == b.sequence
 }
 
+pub spec fn Machine.has_seen(self, report: Report) -> Bool {
+  @trackers.get(report.generation) is some(tracker) and tracker.has_seen(report.sequence)
+}
+
+pub spec fn Machine.stock(self, slot: Text) -> Int { @counts.get(slot) else 0 }
+
 pub spec fn Inbox.has_seen(self, report: Report) -> Bool {
-  @machines.get(report.machine) is some(machine)
-    and machine.trackers.get(report.generation) is some(tracker)
-    and tracker.has_seen(report.sequence)
+  @machines.get(report.machine) is some(machine) and machine.has_seen(report)
 }
 
 pub spec fn Inbox.stock(self, name: Text, slot: Text) -> Int {
   machine = @machines.get(name) else return 0
-  count = machine.counts.get(slot) else return 0
-  count
+  machine.stock(slot)
 }
 
 spec fn change_to(report: Report, name: Text, slot: Text) -> Int {
@@ -99,6 +102,18 @@ pub spec fn Inbox.is_after(self, start: Inbox, batch: [Report]) -> Bool {
   is_tracked and is_counted
 }
 
+pub spec fn Inbox.new_in(self, batch: [Report]) -> [Report] {
+  batch.filter(report => not @has_seen(report))
+}
+
+pub proof fn only_new_reports_matter(start: Inbox, batch: [Report]) {
+  claim every name: Text, slot: Text {
+    total_of_new(start, start.new_in(batch), name, slot) == total_of_new(start, batch, name, slot)
+  }
+
+  if not batch.is_empty() { only_new_reports_matter(start, batch[..batch.size - 1]) }
+}
+
 // True if each report is called a duplicate exactly when it's in `start` or earlier in `batch`.
 pub spec fn are_right(verdicts: [Verdict], start: Inbox, batch: [Report]) -> Bool {
   verdicts.size == batch.size and every at, report in batch {
@@ -129,6 +144,21 @@ pub fn Inbox.apply_all(edit self, batch: [Report]) -> List<Verdict> {
   verdicts
 }
 
+// True if this is `start` with the counts and the tracking of `machine` under `name`.
+pub spec fn Inbox.has_restored(self, start: Inbox, name: Str, machine: Machine) -> Bool {
+  is_tracked = every report: Report {
+    @has_seen(report)
+      == if report.machine == name { machine.has_seen(report) } else { start.has_seen(report) }
+  }
+
+  is_counted = every other: Text, slot: Text {
+    @stock(other, slot)
+      == if other == name { machine.stock(slot) } else { start.stock(other, slot) }
+  }
+
+  is_tracked and is_counted
+}
+
 // Puts back a machine that was saved whole. Returns false, and changes nothing, if the inbox
 // already has one with that name.
 pub fn Inbox.restore(edit self, name: Str, take machine: Machine) -> Bool {
@@ -140,6 +170,9 @@ pub fn Inbox.restore(edit self, name: Str, take machine: Machine) -> Bool {
   claim every report: Report {
     if (old self).has_seen(report) { @has_seen(report) }
   }
+
+  // The other machines stay as they were.
+  claim if result { @has_restored(old self, name, old machine) } else { identical(self, old self) }
 
   if @machines.has(name) { return false }
   @machines[name] = machine

@@ -18,6 +18,20 @@ Record is Bytes { is_saved = true }
 
 // Returns false if the record can't be understood.
 fn replay(edit state: Inbox, record: [u8]) -> Bool {
+  claim match bytes.try_decode<Record>(record) {
+    some(:reports(batch)) => result and state.is_after(old state, batch)
+    some(:snapshot(name, machine)) => {
+      if (old state).machines.has(name) {
+        not result
+      } else {
+        result and state.has_restored(old state, name, machine)
+      }
+    }
+    none => not result
+  }
+
+  claim if not result { identical(state, old state) }
+
   decoded = bytes.try_decode<Record>(record) else return false
   match take decoded {
     :reports(batch) => {
@@ -70,12 +84,17 @@ pub fn Store.receive(edit self, batch: [Report]) -> List<Verdict> {
   // The log gets one record at most, with nothing in it but the batch's new reports.
   claim wal.BlockingLog.append.calls.size <= 1
   claim before wal.BlockingLog.append(_, record) {
-    bytes.spells(record, Record.reports(batch.filter(report => not (old @state).has_seen(report))))
+    bytes.spells(record, Record.reports((old @state).new_in(batch)))
   }
 
   // A new report is answered `applied` and changes its slot, and a repeat does neither.
   claim if succeeds { inbox.are_right(result, old @state, batch) }
   claim if succeeds { @state.is_after(old @state, batch) }
+
+  // Replaying that record adds what was added in memory, although it leaves out the old reports.
+  claim if succeeds { @state.is_after(old @state, (old @state).new_in(batch)) } by {
+    inbox.only_new_reports_matter(old @state, batch)
+  }
 
   // Only the disk can make it fail, and then nothing changes.
   claim fails == (wal.BlockingLog.repair returned false or wal.BlockingLog.append failed _)
