@@ -16,6 +16,8 @@ fn with_store(scene: fn()) {
 
 fn printed(stdout: Str) -> CommandResult { CommandResult { stdout } }
 
+fn log_bytes(path: Str) -> List<u8> { scenarios.read_file_bytes(path) else panic("there's no log") }
+
 test "feed answers each report, and remembers it in the next run" with scenarios {
   with_store(() => {
     expect run_command("feed s in") == printed("m 1 1 applied\n")
@@ -142,7 +144,7 @@ test "a changed byte in an earlier record is refused, and not skipped" with scen
   with_store(() => {
     _ = run_command("feed s", input: "lobby 1 1 A 10\n")
     _ = run_command("feed s in")
-    var log = scenarios.read_file_bytes("s/inbox.0") else panic("there's no log")
+    var log = log_bytes("s/inbox.0")
     at = log.find_bytes("lobby") else panic("the report isn't in the log")
     log[at] = 'h'
     scenarios.write_file("s/inbox.0", log)
@@ -161,6 +163,28 @@ test "a running feed's reports can be viewed" with scenarios {
     expect run_command("gaps s") == printed("m 1 watermark 2 missing 1\n")
     feeder.close_input()
     expect feeder.wait_for_exit(1s) == 0
+  })
+}
+
+// The crash tests rely on this option to reach compaction with a few reports.
+test "--compact-after decides whether a small log is compacted into the other file" with scenarios {
+  (command, compacts) = each(("feed s", false), ("feed s --compact-after 0", true))
+  with_store(() => {
+    _ = run_command(command, input: "lobby 1 1 A 10\n")
+    expect log_bytes("s/inbox.1").contains("lobby") == compacts
+  })
+}
+
+test "the largest and smallest numbers are kept and printed whole" with scenarios {
+  top = Int.max_value()
+  bottom = Int.min_value()
+  reports = "m {top} {top} A {top}\nm {top} 1 A {top}\nm 0 1 B {bottom}\nm 0 2 B {bottom}\n"
+  with_store(() => {
+    expect run_command(each("feed s", "feed s --compact-after 0"), input: reports).exit_code == 0
+    expect run_command("counts s")
+      == printed("m A 18446744073709551614\nm B -18446744073709551616\n")
+    expect run_command("gaps s")
+      == printed("m 0 watermark 2 missing none\nm {top} watermark {top} missing 2-{top - 1}\n")
   })
 }
 

@@ -113,11 +113,27 @@ pub fn Store.receive(edit self, batch: [Report]) -> List<Verdict> {
   @state.apply_all(batch)
 }
 
+// A claim can't name the calls of `put`, so they all go through here.
+fn put_record(record: [u8], put: fn([u8])) { put(record) }
+
+// Passes `put` a snapshot of each machine, and nothing else.
+fn put_snapshots(state: Inbox, put: fn([u8])) {
+  claim put_record.calls.size == state.machines.size
+  claim every name, machine in state.machines {
+    any put_record(record, _) returned _ { bytes.spells(record, Record.snapshot(name, machine)) }
+  }
+
+  for name, machine in state.machines {
+    put_record(bytes.encode(Record.snapshot(name, machine)), put)
+  }
+}
+
 // If compacting fails, that's logged and the old log stays in use.
 pub fn Store.compact_if_due(edit self) {
-  @log.checkpoint_if_due(put => {
-    for name, machine in @state.machines { put(bytes.encode(Record.snapshot(name, machine))) }
-  })
+  claim identical(@state, old @state)
+  claim before put_snapshots(state, _) { identical(state, old @state) }
+
+  @log.checkpoint_if_due(put => put_snapshots(@state, put))
 }
 
 spec fn holds(record: [u8], report: Report) -> Bool {

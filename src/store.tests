@@ -1,5 +1,6 @@
 import system { FakeDisk }
-import ./samples { report }
+import ./samples { Sample, report }
+import ./views
 
 with Fs, Disk, FileInfo, FileControl = FakeDisk.new()
 
@@ -62,6 +63,27 @@ test "compaction keeps the log small, and keeps the counts and the gaps" {
   expect reopened.state.machines["m"].counts["B"] == i128(Int.max_value()) * 2
   expect reopened.receive([report("m 1 5 B 1"), report("m 1 6 B 1"), report("m 2 7 A -1")])
     == [:duplicate, :applied, :duplicate]
+}
+
+// No proof covers the bytes of a snapshot.
+test "replaying the snapshots gives back every count, watermark and gap" (
+  crowded: List<Sample>,
+  scattered: List<Report>,
+) {
+  var original = Inbox.new(), restored = Inbox.new()
+  _ = original.apply_all(crowded.map(sample => sample.report()) + scattered)
+  put_snapshots(original, record => { expect replay(edit restored, record) })
+
+  expect restored.machines.keys() == original.machines.keys()
+  for name, machine in original.machines {
+    expect views.counts(name, restored.machines[name]) == views.counts(name, machine)
+    expect views.gaps(name, restored.machines[name]) == views.gaps(name, machine)
+  }
+}
+
+test "a record of reports reads back as it was written" (batch: List<Report>) {
+  decoded = bytes.try_decode<Record>(bytes.encode(Record.reports(batch)))
+  expect decoded is some(:reports(read_back)) and read_back == batch
 }
 
 test "a second snapshot of a machine is damage" {
