@@ -9,6 +9,10 @@
   duplicate. A machine that restarts its numbering without raising its generation goes unnoticed.
 - **May a count be negative?** Here it may, since a sale can arrive before the refill that made it
   possible. Refusing or clamping that sale would make the count depend on the order of arrival.
+- **Does any real name need an invisible character?** Here it's rejected, since it would make one
+  machine look like two. That includes the joiners and variation selectors in some Persian words and
+  emoji. A store that already has such a name still opens and shows it, but takes no more reports
+  under it.
 
 ## Rules that must always hold
 1. Each report changes stock exactly once, however late, often or out of order it arrives.
@@ -23,8 +27,10 @@
 ## Other rules
 - A report's line has to end with a newline, even the last one, or it may have been cut short.
 - Spaces or tabs separate the fields. Blank lines, CR LF and a byte-order mark are accepted.
-- A name is any UTF-8 word with no control characters or spaces. Names are compared and sorted byte
-  by byte, so `A3` and `a3` are different slots.
+- A name is any UTF-8 word with no control characters, spaces or invisible characters. Those are
+  Unicode's default-ignorable ones, such as U+00AD and U+200B, with U+2800 and U+FFF9 to U+FFFB.
+- Names are compared and sorted byte by byte, so `A3` and `a3` are different slots. So are names that
+  only look alike, such as `é` as one character and as `e` with a combining accent.
 - A generation is from 0 to 2^63 - 1, and generations may arrive in any order. A change is any
   64-bit integer, and a change of 0 still uses up its number.
 - A slot starts at 0, and a reset doesn't clear it.

@@ -46,6 +46,16 @@ test "a report that's cut short doesn't use up its number" with scenarios {
   })
 }
 
+test "an invisible character doesn't make a repeat count again" with scenarios {
+  char = each('\u{200b}', '\u{2060}', '\u{ad}')
+  with_store(() => {
+    expect run_command("feed s", input: "m 1 1 A 1\nm{char} 1 1 A 1\n").stdout
+      == "m 1 1 applied\nline 2 rejected: "
+        + "a name has a control character, an unusual space or an invisible character\n"
+    expect run_command("counts s") == printed("m A 1\n")
+  })
+}
+
 test "each line is answered as it arrives, even if it comes in pieces" with scenarios {
   with_store(() => {
     feeder = start_command("feed s")

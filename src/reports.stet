@@ -1,4 +1,5 @@
 // A machine's report, and the line of text that it arrives as.
+import unicode
 import ./tracker { Sequence }
 
 pub type Generation = Int where it >= 0
@@ -17,7 +18,7 @@ pub table Problem | message: Str {
   unfinished      | "it doesn't end with a newline, so it may have been cut short"
   not_utf8        | "it isn't UTF-8"
   field_count     | "expected MACHINE GENERATION SEQUENCE SLOT CHANGE"
-  bad_name        | "a name has a control character or an unusual space in it"
+  bad_name        | "a name has a control character, an unusual space or an invisible character"
   bad_generation  | "the generation must be a whole number from 0 to 2^63 - 1"
   bad_sequence    | "the sequence number must be a whole number from 1 to 2^63 - 1"
   bad_change      | "the change must be a whole number from -2^63 to 2^63 - 1"
@@ -25,12 +26,22 @@ pub table Problem | message: Str {
 
 const byte_order_mark = "\u{feff}"
 
+const braille_blank = '\u{2800}'  // Unicode calls it a symbol, but it's drawn as a space.
+
+fn is_invisible(char: Char) -> Bool {
+  char.is_unsafe_to_print()
+    or char.is_space()
+    or unicode.is_default_ignorable(char)
+    or char == braille_blank
+    or char is '\u{fff9}'..='\u{fffb}'  // These mark annotations, and terminals don't draw them.
+}
+
 // An invisible character would make one machine look like two, and count its reports twice.
 fn parse_name(word: Str) -> Text {
-  for char in word.chars {
-    if char.is_unsafe_to_print() or char.is_space() or char == '\u{feff}' { fail Problem.bad_name }
-  }
+  claim fails == any char in word.chars { is_invisible(char) }
+  claim if succeeds { result == word }
 
+  if word.chars.any(is_invisible) { fail Problem.bad_name }
   word
 }
 
@@ -38,6 +49,11 @@ fn parse_name(word: Str) -> Text {
 pub fn parse(line: [u8]) -> Report? {
   // If "-12" were cut to "-1" and applied, the whole report would later pass for a duplicate.
   claim if succeeds and result is not none { line.last() == '\n' }
+  claim if succeeds and result is some(report) {
+    every name in [report.machine, report.slot] {
+      every char in name.chars { not is_invisible(char) }
+    }
+  }
 
   // Any line may have a byte-order mark, since the input may be several files joined together.
   content = line.strip_prefix(byte_order_mark) else line

@@ -29,6 +29,31 @@ test "each malformed line gets its own reason" {
   expect parse("m 1 1 A {each("-", "1e3", "-9223372036854775809")}\n") fails :bad_change
 }
 
+test "a name with an invisible character is rejected" {
+  char = each(
+    '\u{ad}',     // soft hyphen
+    '\u{34f}',    // combining grapheme joiner
+    '\u{200b}',   // zero-width space
+    '\u{200d}',   // zero-width joiner
+    '\u{202e}',   // right-to-left override
+    '\u{2060}',   // word joiner
+    '\u{2800}',   // braille blank
+    '\u{3164}',   // Hangul filler
+    '\u{fe0f}',   // variation selector
+    '\u{fff9}',   // annotation anchor
+    '\u{e0041}',  // tag letter
+  )
+
+  name = each("{char}m", "m{char}n", "m{char}", "{char}")
+  expect parse(each("{name} 1 1 A 1\n", "m 1 1 {name} 1\n")) fails :bad_name
+}
+
+test "a name may have any visible ASCII, or another script's letters and accents" {
+  for byte in u8('!')..=u8('~') { expect parse_name("{Char(byte)}") succeeds }
+  name = each("cafe\u{301}", "вход", "مدخل", "द्वार", "로비", "🍫")
+  expect parse("{name} 1 42 {name} -12\n") == Report { ..sale, machine: name, slot: name }
+}
+
 test "any numbers in range are read back" (
   generation: Generation,
   sequence: Sequence,
