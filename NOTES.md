@@ -26,7 +26,8 @@
 
 ## Other rules
 - A report's line has to end with a newline, even the last one, or it may have been cut short.
-- Spaces or tabs separate the fields. Blank lines, CR LF and a byte-order mark are accepted.
+- Spaces or tabs separate the fields. Blank lines, CR LF and a byte-order mark are accepted. A line
+  with a form feed or any other CR is rejected, even if it has nothing else.
 - A name is any UTF-8 word with no control characters, spaces or invisible characters. Those are
   Unicode's default-ignorable ones, such as U+00AD and U+200B, with U+2800 and U+FFF9 to U+FFFB.
 - Names are compared and sorted byte by byte, so `A3` and `a3` are different slots. So are names that

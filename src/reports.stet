@@ -17,6 +17,7 @@ pub data Report {
 pub table Problem | message: Str {
   unfinished      | "it doesn't end with a newline, so it may have been cut short"
   not_utf8        | "it isn't UTF-8"
+  bad_separator   | "it has a form feed or a stray carriage return in it"
   field_count     | "expected MACHINE GENERATION SEQUENCE SLOT CHANGE"
   bad_name        | "a name has a control character, an unusual space or an invisible character"
   bad_generation  | "the generation must be a whole number from 0 to 2^63 - 1"
@@ -25,6 +26,8 @@ pub table Problem | message: Str {
 }
 
 const byte_order_mark = "\u{feff}"
+const separators = ascii_set(" \t")
+const other_whitespace = ascii_set("\r\n\u{c}")  // `words` would split at these too.
 
 const braille_blank = '\u{2800}'  // Unicode calls it a symbol, but it's drawn as a space.
 
@@ -57,10 +60,13 @@ pub fn parse(line: [u8]) -> Report? {
 
   // Any line may have a byte-order mark, since the input may be several files joined together.
   content = line.strip_prefix(byte_order_mark) else line
-  if content.trim().is_empty() { return none }
+  unended = content.strip_suffix("\n") else content
+  fields = unended.strip_suffix("\r") else unended
+  if fields.skip(0, separators) == fields.size { return none }
   if line.last() != '\n' { fail Problem.unfinished }
 
-  text = content.utf8() else fail Problem.not_utf8
+  text = fields.utf8() else fail Problem.not_utf8
+  if fields.find_in(other_whitespace) is not none { fail Problem.bad_separator }
 
   // Count first, since a list of a huge line's words would take many times the line's memory.
   if text.words().count() != 5 { fail Problem.field_count }

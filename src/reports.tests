@@ -29,6 +29,21 @@ test "each malformed line gets its own reason" {
   expect parse("m 1 1 A {each("-", "1e3", "-9223372036854775809")}\n") fails :bad_change
 }
 
+test "a form feed or a stray carriage return is rejected wherever it is" {
+  char = each('\u{c}', '\r')
+  line = "lobby 1 42 A3 -12"
+  at = each(0..=line.size)
+  expect parse("{line[..at]}{char}{line[at..]}\r\n") fails :bad_separator
+  expect parse("{char}\r\n") fails :bad_separator
+}
+
+test "no byte but a space or a tab separates fields" {
+  for byte in u8(0)..=255 {
+    parsed = parse(concat(["lobby", [byte], "1 42 A3 -12\n"])) catch _ { none }
+    expect (parsed is not none) == (byte is ' ' | '\t')
+  }
+}
+
 test "a name with an invisible character is rejected" {
   char = each(
     '\u{ad}',     // soft hyphen
