@@ -40,6 +40,13 @@
   of, and aren't listed as gaps. They still count when they arrive.
 - `counts` and `gaps` fail for a store that doesn't exist, or a machine that has never reported.
 - They may show a report that was written but not yet acknowledged, which a power cut can undo.
-- A damaged log is refused. But damage to its very last record looks like a crash, so the next feed
-  drops that record, says so, and keeps its bytes in `inbox.torn`.
-  A log that was cut short from outside, as by an unfinished copy, opens without its later records.
+- After a crash, a feed needs room for a copy of the log. Without it, it answers nothing and exits
+  with 2, even for a report that the store already has.
+- A damaged log is refused, and left as it is. That includes damage to its last record, since the
+  log adds a mark after that record once it's synced. Damage to the mark alone loses no report.
+- If the mark is gone too, as after a power cut or in a copy that stops partway through a record, a
+  damaged last record looks like a write that never finished. `counts` and `gaps` leave it out. The
+  next feed drops it whole, says so, and keeps its bytes in `inbox.torn`. Its reports count when
+  they're sent again.
+- A log that was cut from outside between two records opens without the later ones, and with no
+  warning. One that was cut inside its snapshots is refused.
