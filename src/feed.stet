@@ -15,6 +15,7 @@ spec fn line_count(text: [u8]) -> Int {
 // Saves the reports in these lines with one sync, and then answers them in order.
 fn Feed.handle(edit self, edit target: Store, text: [u8]) {
   claim before io.write_stdout(_) { Store.receive returned _ }
+  claim Store.receive.calls.size == 1
 
   // Both counts carry on from the batch before.
   claim @lines_read == old @lines_read + line_count(text)

@@ -25,6 +25,14 @@ data FeedOptions {
 Command is cli.Cli
 FeedOptions is cli.Cli { compact_after as "--compact-after BYTES" }
 
+// Nothing else changes a store's files, so no new command can go round the claims on these.
+claim never uses files except [
+  files.read,
+  store.open,
+  store.Store.receive,
+  store.Store.compact_if_due,
+]
+
 const some_lines_rejected: u8 = 1
 const could_not_finish: u8 = 2
 
@@ -46,6 +54,8 @@ fn feed_store(folder: Path, file: Path?, options: FeedOptions) -> u8 {
 
 // Prints a view of every machine, or of just the one that's named.
 fn show(folder: Path, only: Text?, view: fn(Str, Machine) -> Text) -> u8 {
+  claim never uses files except [files.read]
+
   machines = store.load(folder).machines
   names: List<Text> = if only is some(name) { [name] } else { machines.keys().sorted() }
   io.with_stdout(

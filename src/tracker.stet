@@ -27,6 +27,13 @@ pub spec fn Tracker.has_seen(self, number: Int) -> Bool {
     and every gap in @missing.entries() { not (gap.value <= number <= gap.key) }
 }
 
+pub proof fn watermark_is_highest_seen(tracker: Tracker) {
+  claim tracker.watermark == 0 or tracker.has_seen(tracker.watermark)
+  claim every number: Int {
+    if tracker.has_seen(number) { number <= tracker.watermark }
+  }
+}
+
 pub fn Tracker.new() -> Tracker {
   claim every number: Int { not result.has_seen(number) }
 
