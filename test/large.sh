@@ -26,3 +26,11 @@ awk 'BEGIN { for (n = 1; n <= 2000000; n++) print "m 1", n, "A 1" }' | "$PROGRAM
 same "$("$PROGRAM" counts steady)" 'm A 2000000'
 size=$(cat steady/* | wc -c)
 [ "$size" -lt 6000000 ] || { echo "the store takes $size bytes"; exit 1; }
+
+# A long feed names each bad line, and still exits with 1 many batches after the last of them.
+awk 'BEGIN { for (n = 1; n <= 300000; n++) print "m 1", n, (n == 2 || n == 200000 ? "A" : "A 1") }' > mixed
+code=0
+"$PROGRAM" feed long mixed > answers || code=$?
+same "$code" 1
+same "$(grep rejected answers | cut -d ' ' -f 2 | paste -s -d ' ' -)" '2 200000'
+same "$("$PROGRAM" gaps long)" 'm 1 watermark 300000 missing 2,200000'
