@@ -75,6 +75,7 @@ fn Feed.handle(edit self, edit target: Store, text: [u8]) {
 // answered as soon as they arrive, since a sender may wait for one answer before it sends more.
 pub fn run(edit target: Store, take input: io.Reader) -> Size {
   claim never uses Stdout except [Feed.handle]
+  claim if succeeds { last io.Reader.next returned none }
   claim if succeeds { (result > 0) == reports.parse failed _ }
 
   var feed = Feed {}, pending = List<u8>()

@@ -41,6 +41,7 @@ fn complain(exit_code: u8, message: Str) -> u8 {
 }
 
 fn feed_store(folder: Path, file: Path?, options: FeedOptions) -> u8 {
+  claim if succeeds { feed.run returned _ }
   claim if succeeds {
     result == if reports.parse failed _ { some_lines_rejected } else { 0 }
   }
