@@ -30,8 +30,8 @@
   with a form feed or any other CR is rejected, even if it has nothing else.
 - A name is any UTF-8 word with no control characters, spaces or invisible characters. Those are
   Unicode's default-ignorable ones, such as U+00AD and U+200B, with U+2800 and U+FFF9 to U+FFFB.
-- Names are compared and sorted byte by byte, so `A3` and `a3` are different slots. So are names that
-  only look alike, such as `é` as one character and as `e` with a combining accent.
+- Names are compared and sorted byte by byte, so `A3` and `a3` are different slots. So are names
+  that only look alike, such as `é` as one character and as `e` with a combining accent.
 - A generation is from 0 to 2^63 - 1, and generations may arrive in any order. A change is any
   64-bit integer, and a change of 0 still uses up its number.
 - A slot starts at 0, and a reset doesn't clear it.
@@ -40,8 +40,8 @@
   of, and aren't listed as gaps. They still count when they arrive.
 - `counts` and `gaps` fail for a store that doesn't exist, or a machine that has never reported.
 - They may show a report that was written but not yet acknowledged, which a power cut can undo.
-- After a crash, a feed needs room for a copy of the log. Without it, it answers nothing and exits
-  with 2, even for a report that the store already has.
+- After a crash, a feed needs room for a copy of the log. Without it, the feed exits with 2 in place
+  of its first answer, even for a report that the store already has.
 - A damaged log is refused, and left as it is. That includes damage to its last record, since the
   log adds a mark after that record once it's synced. Damage to the mark alone loses no report.
 - If the mark is gone too, as after a power cut or in a copy that stops partway through a record, a

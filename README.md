@@ -36,20 +36,44 @@ of the snapshots if that's more. Each command loads the whole state into memory.
 shuffled reports from 50,000 machines took 7 seconds, 370 MB of memory and 26 MB of disk.
 
 ## What's proved
-- In memory, a report is a duplicate exactly when its machine, generation and number have come
-  before. A new one changes its own slot by its quantity, and a duplicate changes no count.
-- The watermark is the highest number seen, and the gaps are exactly the numbers missing below it.
-  Turning them into a snapshot's list of gaps and back loses nothing.
-- The store only gives a verdict on a report that it already had, or that's in a record which the
-  log has confirmed. If saving fails, the state in memory doesn't change. A feed prints a batch's
-  answers only after the store has given its verdicts.
-- A line without its newline is never read as a report.
+Each proof is about one step that runs to its end. They take the log's word that a record which it
+confirms is on disk.
+
+- **Exactly once.** The store calls a report a duplicate exactly when its machine, generation and
+  number have come before. A new one changes its own slot by its quantity, and a duplicate changes
+  no count.
+- **Gaps.** The watermark is the highest number seen, and the gaps are exactly the numbers missing
+  below it. Turning them into a snapshot's list of gaps and back loses nothing.
+- **Saving.** The store only gives a verdict on a report that it already had, or that's in a record
+  which the log has confirmed, and only once the log has said that it needs no repair. A batch makes
+  one record at most, which holds just the reports that the store didn't have. A batch fails only if
+  the log does, and then the state in memory doesn't change.
+- **Replaying.** Once it's decoded, a record of reports adds the same counts and tracking as its
+  batch did. A snapshot puts back its own machine, and leaves the others alone. A record that can't
+  be decoded, or a snapshot of a machine that's already there, is refused and changes nothing.
+- **Compacting.** The step that writes the snapshots writes one of each machine. Compacting doesn't
+  change the state in memory.
+- **Feeding.** The store gets every report that was parsed and no others, and a batch's answers are
+  printed only after its verdicts. The count of lines carries on from batch to batch. A feed that
+  finishes has read its input to the end, and its result is 1 if a line was rejected, or else 0.
+- **Parsing.** A line without its newline is never read as a report. No report's name has a
+  character that the parser's list calls invisible.
+- **Files.** Only opening the store, receiving a batch and compacting can change a file, so `counts`
+  and `gaps` never do.
 
 ## What's only tested
-- Recovery and compaction: that an acknowledged report is kept, and the counts agree with the gaps.
-  The tests simulate a kill, a power cut and a failing disk at each file operation, run commands at
-  the same time, and kill the built program at random moments.
-- Reading a line's fields, matching each answer to its line, and the text of `counts` and `gaps`.
-  These are compared with a simple model.
+- Recovery as a whole: that records decode to what was written, that opening replays each one once,
+  and that compaction runs and swaps the files safely. So it's tested, and not proved, that after a
+  crash an acknowledged report is kept and the counts agree with the gaps. The tests simulate a
+  kill, a power cut and a failing disk at each file operation, recover on a full disk, run commands
+  at the same time, and kill the built program at random moments.
+- What happens to a damaged log, as NOTES.md describes it. The tests flip a bit in each byte of a
+  small log, tear its last record, and damage a snapshot.
+- Cutting the input into lines, matching each answer and line number to its line, the total of
+  rejected lines, and the text of `counts` and `gaps`. Most of these are compared with a model.
+- Reading a line's fields: that a valid line is accepted, what separates the fields, and which
+  characters are on the list of invisible ones.
 
-That a count fits in 128 bits is checked at run time. It would take 2^64 reports to overflow one.
+## What's checked at run time
+That a count fits in 128 bits, which would take 2^64 reports to break. A record's checksum, its
+numbers' ranges and the order of a snapshot's gaps are checked as it's read.
