@@ -485,3 +485,41 @@ test "a report that was never synced isn't acknowledged while there's no room to
     expect run_command("counts s") == printed("m A 10\n")
   })
 }
+
+// The size of the log
+
+const small_log_feed = "feed s --compact-after 1000"
+
+// Leaves out the zeros that the log writes ahead of its records.
+fn log_size() -> Int {
+  (log_bytes("s/inbox.0") + log_bytes("s/inbox.1")).count(byte => byte != 0)
+}
+
+// Returns 50 reports, which take about 500 bytes of the log. Each turn's follow on from the last's.
+fn reports_of_turn(turn: Int) -> Text {
+  List.filled_by(50, i => "m 1 {turn * 50 + i + 1} A 1\n").join("")
+}
+
+// Kills a feed after it has written these reports, and before their sync ends.
+fn kill_during_sync(command: Str, reports: Str) {
+  feeder = start_command(command)
+  scenarios.wait(1s)
+  set_disk_fault(:slow(1m))
+  feeder.type_text(reports)
+  scenarios.wait(1s)
+  feeder.signal(:kill)
+  set_disk_fault(:ok)
+  expect feeder.stdout() == ""
+}
+
+test "the log is still compacted if each crash is followed by a feed with no input" with scenarios {
+  with_store(() => {
+    for turn in 0..10 {
+      kill_during_sync(small_log_feed, reports_of_turn(turn))
+      expect run_command(small_log_feed).exit_code == 0
+    }
+
+    expect run_command("counts s") == printed("m A 500\n")
+    expect log_size() < 2000
+  })
+}
