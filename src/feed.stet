@@ -78,6 +78,11 @@ pub fn run(edit target: Store, take input: io.Reader) -> Size {
   claim if succeeds { last io.Reader.next returned none }
   claim if succeeds { (result > 0) == reports.parse failed _ }
 
+  // A feed may be stopped while it waits, so it never waits with a compaction still to try.
+  claim before io.Reader.next(_) {
+    Store.compact_if_due called and after Store.receive returned _ { Store.compact_if_due called }
+  }
+
   var feed = Feed {}, pending = List<u8>()
   while input.next() is some(chunk) {
     if chunk.find_last('\n') is some(newline) {

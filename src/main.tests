@@ -523,3 +523,39 @@ test "the log is still compacted if each crash is followed by a feed with no inp
     expect log_size() < 2000
   })
 }
+
+// How a feed ends. The last two get no input.
+type Ending = finished | killed | unheard | empty | stopped_while_idle
+
+fn feed_until(ending: Ending, reports: Str) {
+  match ending {
+    :finished => expect run_command(small_log_feed, input: reports).exit_code == 0
+    :killed => kill_during_sync(small_log_feed, reports)
+    :unheard => {
+      feeder = start_command(small_log_feed)
+      feeder.close_output()
+      feeder.type_text(reports)
+      expect feeder.wait_for_exit(1m) == 2
+    }
+    :empty => expect run_command(small_log_feed).exit_code == 0
+    :stopped_while_idle => {
+      feeder = start_command(small_log_feed)
+      scenarios.wait(1s)
+      feeder.signal(:kill)
+    }
+  }
+}
+
+test "however feeds end, the log is never more than a batch over its limit" (endings: [Ending; 12])
+    with scenarios {
+  with_store(() => {
+    var sent = 0
+    for ending in endings {
+      feed_until(ending, reports_of_turn(sent))
+      if ending is :finished | :killed | :unheard { sent += 1 }
+      expect log_size() < 1700
+    }
+
+    expect run_command("counts s").stdout == if sent == 0 { "" } else { "m A {sent * 50}\n" }
+  })
+}
