@@ -83,6 +83,9 @@ pub fn run(edit target: Store, take input: io.Reader) -> Size {
     Store.compact_if_due called and after Store.receive returned _ { Store.compact_if_due called }
   }
 
+  // This can't be left to a later feed, which would take a recovered log for one large snapshot.
+  target.compact_if_due()
+
   var feed = Feed {}, pending = List<u8>()
   while input.next() is some(chunk) {
     if chunk.find_last('\n') is some(newline) {

@@ -1,7 +1,7 @@
 // These tests run the real main on a simulated machine.
 import server/scenarios {
-  CommandResult, becomes_true, check_all_or_nothing, check_concurrent, power_loss, read_file,
-  run_command, set_disk_fault, start_command,
+  CommandResult, becomes_true, check_all_or_nothing, check_concurrent, main_host, power_loss,
+  read_file, run_command, set_disk_fault, start_command,
 }
 import ./model
 import ./samples { Sample }
@@ -546,16 +546,48 @@ fn feed_until(ending: Ending, reports: Str) {
   }
 }
 
-test "however feeds end, the log is never more than a batch over its limit" (endings: [Ending; 12])
+// A log that's recovered just short of its limit may then grow by the whole limit again.
+test "however feeds end, the log stays within twice its limit and a batch" (endings: [Ending; 16])
     with scenarios {
   with_store(() => {
     var sent = 0
     for ending in endings {
       feed_until(ending, reports_of_turn(sent))
       if ending is :finished | :killed | :unheard { sent += 1 }
-      expect log_size() < 1700
+      expect log_size() < 2700
     }
 
     expect run_command("counts s").stdout == if sent == 0 { "" } else { "m A {sent * 50}\n" }
+  })
+}
+
+test "however little room there is to recover and compact, an answer is kept" with scenarios {
+  with_store(() => {
+    _ = run_command("feed s", input: reports_of_turn(0))
+    kill_during_sync("feed s", reports_of_turn(1))
+    room = 50 * each(0..=30)
+    main_host().edit_disk(disk => { disk.free_bytes = room })
+    cramped = run_command("feed s --compact-after 0", input: "m 1 100 A 1\n")
+    if room == 0 { expect cramped.exit_code == 2 }
+    if room == 1500 { expect cramped.exit_code == 0 }
+
+    power_loss()
+    counts = run_command("counts s")
+    if cramped.exit_code == 0 {
+      expect cramped.stdout == "m 1 100 duplicate\n" and counts == printed("m A 100\n")
+    } else {
+      expect cramped.exit_code == 2 and cramped.stdout == ""
+      expect counts == printed("m A 50\n") or counts == printed("m A 100\n")
+    }
+  })
+}
+
+test "whatever fails as a feed recovers and compacts, the counts and gaps are kept" with scenarios {
+  with_store(() => {
+    _ = run_command("feed s", input: first_reports + later_reports)
+    power_loss()
+    before = views_of_store.map(view => run_command(view))
+    _ = simulate(() => run_command("feed s --compact-after 0"))
+    expect views_of_store.map(view => run_command(view)) == before
   })
 }
