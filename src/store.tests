@@ -92,3 +92,16 @@ test "a second snapshot of a machine is damage" {
   store.log.append(bytes.encode(Record.snapshot("m", store.state.machines["m"])))
   expect load("stock") fails error.Error { cause: :damaged, .. }
 }
+
+test "loading gives up if the disk stays busy" {
+  open("stock").end()
+  for _ in 0..1000 { Disk.read_at.answer_next(:failed(:busy)) }
+  expect load("stock") fails error.Error { cause: :busy, .. }
+}
+
+test "loading starts again if the disk is busy for a while" {
+  var store = open("stock")
+  _ = store.receive([report("m 1 1 A 10")])
+  for _ in 0..50 { Disk.read_at.answer_next(:failed(:busy)) }
+  expect load("stock").machines["m"].counts["A"] == 10
+}
