@@ -40,6 +40,8 @@
   of, and aren't listed as gaps. They still count when they arrive.
 - `counts` and `gaps` fail for a store that doesn't exist, or a machine that has never reported.
 - They may show a report that was written but not yet acknowledged, which a power cut can undo.
+- They start again if a feed compacts the log as they read, or the disk says that it's busy. After
+  100 tries, with about 7 seconds of pauses, they exit with 2 and say that the log changed.
 - After a crash, a feed needs room for a copy of the log. Without it, the feed exits with 2 in place
   of its first answer, even for a report that the store already has.
 - A damaged log is refused, and left as it is. That includes damage to its last record, since the

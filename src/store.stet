@@ -3,6 +3,7 @@
 // The counts and the tracking are never saved apart. Replaying a report updates both, a snapshot of
 // a machine holds both, and a record is replayed whole or not at all. So a crash can't leave them
 // disagreeing.
+import backoff
 import bytes { Bytes }
 import error
 import server/wal
@@ -42,20 +43,23 @@ fn replay(edit state: Inbox, record: [u8]) -> Bool {
   }
 }
 
-// Returns what the folder holds, without changing it or waiting for a writer.
+fn read_once(folder: Path) -> Inbox {
+  var state = Inbox.new()
+  wal.read(folder, log_name, record => replay(edit state, record))
+  state
+}
+
+// Returns what the folder holds, without changing it or waiting for a writer. A read is busy if a
+// writer compacts the log meanwhile, or if the disk says so, which may never end.
 pub fn load(folder: Path) -> Inbox {
-  loop {
-    var state = Inbox.new()
-    wal.read(folder, log_name, record => replay(edit state, record)) catch e {
-      if e.cause is :busy { continue }  // A writer changed what was being read.
-      if e.cause is :missing {
-        fail error.other("there's no store in {folder.display()}, or one of its files is missing")
-      }
-
-      fail e
-    }
-
-    return state
+  backoff.retry(
+    () => read_once(folder),
+    should_retry: e => e.cause is :busy,
+    max_attempts: 100,
+    first_delay: 1ms,
+    max_delay: 100ms,
+  ) catch error.Error { cause: :missing, .. } {
+    fail error.other("there's no store in {folder.display()}, or one of its files is missing")
   }
 }
 

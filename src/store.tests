@@ -95,7 +95,7 @@ test "a second snapshot of a machine is damage" {
 
 test "loading gives up if the disk stays busy" {
   open("stock").end()
-  for _ in 0..1000 { Disk.read_at.answer_next(:failed(:busy)) }
+  for _ in 0..100 { Disk.read_at.answer_next(:failed(:busy)) }
   expect load("stock") fails error.Error { cause: :busy, .. }
 }
 
