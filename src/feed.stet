@@ -16,6 +16,7 @@ spec fn line_count(text: [u8]) -> Int {
 fn Feed.handle(edit self, edit target: Store, text: [u8]) {
   claim before io.write_stdout(_) { Store.receive returned _ }
   claim Store.receive.calls.size == 1
+  claim if succeeds { io.write_stdout returned _ }
 
   // Both counts carry on from the batch before.
   claim @lines_read == old @lines_read + line_count(text)

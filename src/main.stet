@@ -43,7 +43,7 @@ fn complain(exit_code: u8, message: Str) -> u8 {
 fn feed_store(folder: Path, file: Path?, options: FeedOptions) -> u8 {
   claim if succeeds { feed.run returned _ }
   claim if succeeds {
-    result == if reports.parse failed _ { some_lines_rejected } else { 0 }
+    result == if reports.parse failed _ { 1 } else { 0 }
   }
 
   input = io.reader_or_stdin(file)  // This comes first, so that a mistyped name creates no store.
@@ -70,6 +70,9 @@ fn show(folder: Path, only: Text?, view: fn(Str, Machine) -> Text) -> u8 {
 }
 
 fn run(command: Command) -> u8 {
+  // Every change to a file needs an open store.
+  claim before store.open(_, _) { command is :feed(_, _, _) }
+
   match command {
     :feed(folder, file, options) => feed_store(folder.path(), file?.path(), options)
     :counts(folder, machine) => show(folder.path(), machine, views.counts)
@@ -78,6 +81,9 @@ fn run(command: Command) -> u8 {
 }
 
 fn main() -> u8 {
+  claim every run(_) returned exit_code { result == exit_code }
+  claim if run failed _ { result == 2 }
+
   command = cli.read<Command>("refill-inbox") catch e { return cli.report(e) }
   run(command) catch failure {
     match failure {

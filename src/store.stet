@@ -134,10 +134,16 @@ fn put_snapshots(state: Inbox, put: fn([u8])) {
 
 // If compacting fails, that's logged and the old log stays in use.
 pub fn Store.compact_if_due(edit self) {
+  claim wal.BlockingLog.checkpoint_if_due called
   claim identical(@state, old @state)
   claim before put_snapshots(state, _) { identical(state, old @state) }
 
-  @log.checkpoint_if_due(put => put_snapshots(@state, put))
+  @log.checkpoint_if_due(put => {
+    // Whatever this puts replaces the whole log, so putting nothing would empty the store.
+    claim put_snapshots.calls.size == 1
+
+    put_snapshots(@state, put)
+  })
 }
 
 spec fn holds(record: [u8], report: Report) -> Bool {
