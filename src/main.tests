@@ -1,4 +1,5 @@
 // These tests run the real main on a simulated machine.
+import codec
 import server/scenarios {
   CommandResult, becomes_true, check_all_or_nothing, check_concurrent, main_host, power_loss,
   read_file, run_command, set_disk_fault, start_command,
@@ -232,6 +233,40 @@ test "however the input is cut into pieces, a feed agrees with the model" (
     expect feeder.stdout() == model.feed_lines(edit accepted, lines)
     expect run_command("counts s") == printed(model.counts(accepted))
     expect run_command("gaps s") == printed(model.gaps(accepted))
+  })
+}
+
+// The built program wrote this log, which has two snapshots and then a record of reports.
+const real_log_hex =
+  "0a0a0a0a0a0a0a0a0a0a0a0a0a0a0a0a0a0a0a0a0a0a0a0a0a0a0a0a0a0a0a0a0a0a0a0a0a0a0a0a0a0a0a0a0a"
+    + "0a0a373135333038363833202332203139350a0a33353032313232323435203020c22ea1456c6f626279825052"
+    + "7ae26401829e2226fca202c090f8bb020305050602829e2226fc60016442413307424231210a0a323733303733"
+    + "39343938203020c22ea145636166c3a98250527ae26200829e2226fc600262414162001ffeffffffffffffff0a"
+    + "0a333036373539393731332032200a0a323831323633323639322031393520c1fbbbd2a2053604e43720736db7"
+    + "2bd30242413320456c6f626279030141410545706f726368010a0a363630373932323737203d3235310a"
+
+test "a store that an earlier build wrote still opens" with scenarios {
+  with_store(() => {
+    scenarios.write_file("s/inbox.0", "\n{"-".repeat(62)}\n")
+    scenarios.write_file("s/inbox.1", codec.from_hex(real_log_hex) else panic("it isn't hex"))
+    expect run_command("counts s")
+      == printed("café A 18446744073709551614\nlobby A3 6\nlobby B1 -2\nporch A 5\n")
+    expect run_command("gaps s lobby")
+      == printed("lobby 1 watermark 6 missing 2-3,5\nlobby 2 watermark 3 missing 2\n")
+    expect run_command("feed s", input: "lobby 1 4 B1 -2\nlobby 1 5 A3 -1\nporch 1 1 A 5\n")
+      == printed("lobby 1 4 duplicate\nlobby 1 5 applied\nporch 1 1 duplicate\n")
+  })
+}
+
+test "an input file that shrinks as it's read isn't taken to have ended" with scenarios {
+  with_store(() => {
+    scenarios.write_file("long", "m 1 1 A 1\n".repeat(20_000))
+    set_disk_fault(:slow(1s))
+    feeder = start_command("feed s long")
+    scenarios.wait(500ms)
+    scenarios.write_file("long", "m 1 1 A 1\n")
+    expect feeder.wait_for_exit(1m) == 2
+    expect feeder.stderr() == "refill-inbox: \"long\": it's busy\n"
   })
 }
 
