@@ -12,7 +12,18 @@
 - **Does any real name need an invisible character?** Here it's rejected, since it would make one
   machine look like two. That includes the joiners and variation selectors in some Persian words and
   emoji. A store that already has such a name still opens and shows it, but takes no more reports
-  under it.
+  under it, so its gaps can't be filled.
+- **Are two encodings of one name the same machine?** Here they aren't. A report from `café` that's
+  sent again with a combining accent is applied again, to a second machine that looks the same.
+  Normalizing names would stop that, but would have to merge any such machines in existing stores.
+- **Can a link cut a line short and then carry on?** Here it's assumed that it can't. If `m 1 1 A -12`
+  loses its `2` and a newline follows, -1 is applied, and the real report is then a duplicate. A
+  fragment such as `1` turns the next line's machine `2` into `12`. Catching these would take a
+  checksum on each line.
+- **Does a log that's cut from outside have to be noticed?** The spec only speaks of kills. Here one
+  that's cut between two records, as by a bad copy, opens without the later ones and with no warning,
+  though they were acknowledged. Noticing it would take a second file, and a second sync for each
+  batch.
 
 ## Rules that must always hold
 1. Each report changes stock exactly once, however late, often or out of order it arrives.
@@ -22,16 +33,17 @@
    haven't arrived.
 4. A report that was acknowledged is never lost, whenever the process is killed.
 5. The counts and the duplicate tracking never disagree, whenever the process is killed.
-6. A line that's malformed or cut short changes nothing, so the real report still counts later.
+6. A line that's malformed or lacks its newline changes nothing, so the real report still counts later.
 
 ## Other rules
 - A report's line has to end with a newline, even the last one, or it may have been cut short.
+- A file is read as far as it went when the feed began, and lines that are added later are left for
+  the next feed. If a read finds that it has shrunk, the feed exits with 2.
 - Spaces or tabs separate the fields. Blank lines, CR LF and a byte-order mark are accepted. A line
   with a form feed or any other CR is rejected, even if it has nothing else.
 - A name is any UTF-8 word with no control characters, spaces or invisible characters. Those are
   Unicode's default-ignorable ones, such as U+00AD and U+200B, with U+2800 and U+FFF9 to U+FFFB.
-- Names are compared and sorted byte by byte, so `A3` and `a3` are different slots. So are names
-  that only look alike, such as `é` as one character and as `e` with a combining accent.
+- Names are compared and sorted byte by byte, so `A3` and `a3` are different slots.
 - A generation is from 0 to 2^63 - 1, and generations may arrive in any order. A change is any
   64-bit integer, and a change of 0 still uses up its number.
 - A slot starts at 0, and a reset doesn't clear it.
@@ -50,5 +62,7 @@
   damaged last record looks like a write that never finished. `counts` and `gaps` leave it out. The
   next feed drops it whole, says so, and keeps its bytes in `inbox.torn`. Its reports count when
   they're sent again.
-- A log that was cut from outside between two records opens without the later ones, and with no
-  warning. One that was cut inside its snapshots is refused.
+- A log that was cut from outside inside its snapshots is refused.
+- After a crash, the log's growth is counted from its recovered size, so it may reach twice the usual
+  size before it's compacted.
+- A line may be any length, and is held in memory until its newline comes.

@@ -51,22 +51,27 @@ confirms is on disk.
 - **Replaying.** Once it's decoded, a record of reports adds the same counts and tracking as its
   batch did. A snapshot puts back its own machine, and leaves the others alone. A record that can't
   be decoded, or a snapshot of a machine that's already there, is refused and changes nothing.
-- **Compacting.** The step that writes the snapshots writes one of each machine. Compacting doesn't
+- **Compacting.** A feed asks the log to compact, if that's due, before it first reads and after
+  each batch that it answers. Each compaction encodes one snapshot of each machine, and doesn't
   change the state in memory.
-- **Feeding.** The store gets every report that was parsed and no others, and a batch's answers are
-  printed only after its verdicts. The count of lines carries on from batch to batch. A feed that
-  finishes has read its input to the end, and its result is 1 if a line was rejected, or else 0.
+- **Feeding.** The store gets every report that was parsed and no others. A batch's answers are
+  printed only after its verdicts, and it fails if they can't be. The count of lines carries on from
+  batch to batch. A feed that finishes has read its input to the end, which for a file is where it
+  ended when the feed began. Its result is 1 if a line was rejected, or else 0. A failure that
+  reaches `main` exits with 2.
 - **Parsing.** A line without its newline is never read as a report. No report's name has a
   character that the parser's list calls invisible.
-- **Files.** Only opening the store, receiving a batch and compacting can change a file, so `counts`
-  and `gaps` never do.
+- **Files.** Only opening the store, receiving a batch and compacting can change a file. Only `feed`
+  opens it, so `counts` and `gaps` never change one.
 
 ## What's only tested
 - Recovery as a whole: that records decode to what was written, that opening replays each one once,
-  and that compaction runs and swaps the files safely. So it's tested, and not proved, that after a
-  crash an acknowledged report is kept and the counts agree with the gaps. The tests simulate a
-  kill, a power cut and a failing disk at each file operation, recover on a full disk, run commands
-  at the same time, and kill the built program at random moments.
+  that each snapshot reaches the log, and that compaction swaps the files safely. So it's tested,
+  and not proved, that after a crash an acknowledged report is kept and the counts agree with the
+  gaps. The tests simulate a kill, a power cut and a failing disk at each file operation, recover on
+  a full disk, run commands at the same time, and kill the built program at random moments.
+- That the log stays small however feeds end, that an earlier build's store still opens, and that
+  `counts` and `gaps` retry a busy store and then give up.
 - What happens to a damaged log, as NOTES.md describes it. The tests flip a bit in each byte of a
   small log, tear its last record, and damage a snapshot.
 - Cutting the input into lines, matching each answer and line number to its line, the total of
