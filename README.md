@@ -51,9 +51,9 @@ confirms is on disk.
 - **Replaying.** Once it's decoded, a record of reports adds the same counts and tracking as its
   batch did. A snapshot puts back its own machine, and leaves the others alone. A record that can't
   be decoded, or a snapshot of a machine that's already there, is refused and changes nothing.
-- **Compacting.** A feed asks the log to compact, if that's due, before it first reads and after
-  each batch that it answers. Each compaction encodes one snapshot of each machine, and doesn't
-  change the state in memory.
+- **Compacting.** A feed asks the log to compact, if that's due, before it first reads, and
+  between each batch and the next read. Each compaction encodes one snapshot of each machine, and
+  doesn't change the state in memory.
 - **Feeding.** The store gets every report that was parsed and no others. A batch's answers are
   printed only after its verdicts, and it fails if they can't be. The count of lines carries on from
   batch to batch. A feed that finishes has read its input to the end, which for a file is where it
