@@ -1,41 +1,38 @@
 # Notes
 
 ## Open questions
-- **Does numbering start at 0 or at 1?** The spec doesn't say. Here it starts at 1 in every
-  generation, and a report numbered 0 is rejected with a message. Otherwise a machine that starts
-  at 1 would show a gap at 0 for ever.
-- **What if a number comes twice in one generation, with a different slot or quantity?** The spec
-  decides by the watermark and the gaps alone, so the first to arrive counts and the other is a
-  duplicate. A machine that restarts its numbering without raising its generation goes unnoticed.
-- **May a count be negative?** Here it may, since a sale can arrive before the refill that made it
-  possible. Refusing or clamping that sale would make the count depend on the order of arrival.
-- **Does any real name need an invisible character?** Here it's rejected, since it would make one
-  machine look like two. That includes the joiners and variation selectors in some Persian words and
-  emoji. A store that already has such a name still opens and shows it, but takes no more reports
-  under it, so its gaps can't be filled.
-- **Are two encodings of one name the same machine?** Here they aren't. A report from `café` that's
-  sent again with a combining accent is applied again, to a second machine that looks the same.
-  Normalizing names would stop that, but would have to merge any such machines in existing stores.
-- **Can a link cut a line short and then carry on?** Here it's assumed that it can't. If `m 1 1 A -12`
-  loses its `2` and a newline follows, -1 is applied, and the real report is then a duplicate. A
-  fragment such as `1` turns the next line's machine `2` into `12`. Catching these would take a
-  checksum on each line.
-- **Does a log that's cut from outside have to be noticed?** The spec only speaks of kills. Here one
-  that's cut between two records, as by a bad copy, opens without the later ones and with no warning,
-  though they were acknowledged. Noticing it would take a second file, and a second sync for each
-  batch.
+None. The seven that the owner has settled are at the end.
 
 ## Rules that must always hold
-1. Each report changes stock exactly once, however late, often or out of order it arrives.
-2. A report is never mistaken for another. A number that's reused after a reset is new, and a
-   straggler from before the reset still fills its gap.
-3. The watermark is the highest number seen, and the gaps are exactly the numbers below it that
+Of a machine's reports, the *later* has the higher generation, or the same generation and the higher
+number. A report is either a change or a stocktake, and both kinds share the machine's numbering.
+
+1. A slot's count is its latest stocktake, or 0 if it has none, plus its changes that are later than
+   that. Each of those is in the count exactly once, and no other change is.
+2. The same reports give the same counts, gaps and audit, in whatever order and however often they
+   arrive. Rule 9 is the one exception.
+3. A report is never mistaken for another. A number that's reused after a reset is new, and a
+   straggler from before the reset or the latest stocktake is still applied, and fills its gap.
+4. The watermark is the highest number seen, and the gaps are exactly the numbers below it that
    haven't arrived.
-4. A report that was acknowledged is never lost, whenever the process is killed.
-5. The counts and the duplicate tracking never disagree, whenever the process is killed.
-6. A line that's malformed or lacks its newline changes nothing, so the real report still counts later.
+5. In the audit, `off` is the latest stocktake less the count that the reports earlier than it give,
+   by rule 1. `missing` is exactly how many of the numbers in the machine's gaps are later than that
+   stocktake, or all of them if the slot has none.
+6. A report that was acknowledged is never lost, whenever the process is killed, even while it first
+   opens an older version's store.
+7. The counts, the gaps and the audit never disagree, whenever the process is killed.
+8. A line that's rejected or lacks its newline changes nothing, so the real report still counts later.
+9. A store from a version without stocktakes opens with the same counts and gaps. If that version
+   saved a later report from the same machine, a stocktake that isn't a duplicate is rejected.
+10. A compacted store, and its memory, may grow with slots, generations and gaps, but not with the
+    length of an unbroken run of reports.
 
 ## Other rules
+- Rule 9 holds for good, whichever slot the later report was for, and whether or not the older
+  version had compacted it. A change is never rejected for that reason.
+- Once this version has saved a report or compacted, an older one refuses the store as damaged.
+- A year of 500 machines (8.5 million reports, 40 slots each, 0.2% lost) may take twice as long to
+  feed as it did before there were stocktakes.
 - A report's line has to end with a newline, even the last one, or it may have been cut short.
 - A file is read as far as it went when the feed began, and lines that are added later are left for
   the next feed. If a read finds that it has shrunk, the feed exits with 2.
@@ -46,11 +43,14 @@
 - Names are compared and sorted byte by byte, so `A3` and `a3` are different slots.
 - A generation is from 0 to 2^63 - 1, and generations may arrive in any order. A change is any
   64-bit integer, and a change of 0 still uses up its number.
-- A slot starts at 0, and a reset doesn't clear it.
+- A stocktake's N has the range and forms of a generation, so `=+7` and `=007` are both 7. Any other
+  fifth field that begins with `=` is rejected.
+- A slot starts at 0, and a reset doesn't clear it. A stocktake alone is enough to list a slot.
 - Old generations and their gaps are never forgotten, since a straggler can be any age.
 - Reports that are missing above the watermark, such as the last ones before a reset, can't be known
-  of, and aren't listed as gaps. They still count when they arrive.
-- `counts` and `gaps` fail for a store that doesn't exist, or a machine that has never reported.
+  of, and aren't listed as gaps or counted in `missing`. They still count when they arrive.
+- `counts`, `gaps` and `audit` fail for a store that doesn't exist, or a machine that has never
+  reported.
 - They may show a report that was written but not yet acknowledged, which a power cut can undo.
 - They start again if a feed compacts the log as they read, or the disk says that it's busy. After
   100 tries, with about 7 seconds of pauses, they exit with 2 and say that the log changed.
@@ -59,10 +59,21 @@
 - A damaged log is refused, and left as it is. That includes damage to its last record, since the
   log adds a mark after that record once it's synced. Damage to the mark alone loses no report.
 - If the mark is gone too, as after a power cut or in a copy that stops partway through a record, a
-  damaged last record looks like a write that never finished. `counts` and `gaps` leave it out. The
-  next feed drops it whole, says so, and keeps its bytes in `inbox.torn`. Its reports count when
-  they're sent again.
+  damaged last record looks like a write that never finished. `counts`, `gaps` and `audit` leave it
+  out. The next feed drops it whole, says so, and keeps its bytes in `inbox.torn`. Its reports count
+  when they're sent again.
 - A log that was cut from outside inside its snapshots is refused.
 - After a crash, the log's growth is counted from its recovered size, so it may reach twice the usual
   size before it's compacted.
 - A line may be any length, and is held in memory until its newline comes.
+
+The owner has settled these:
+- Numbering starts at 1 in every generation, and a report numbered 0 is rejected.
+- The first copy of a number counts, whatever slot, quantity or kind a later copy has. So a machine
+  that restarts its numbering without raising its generation goes unnoticed.
+- A count may be negative, since a sale can arrive before the refill that made it possible.
+- A name with an invisible character is rejected, even a joiner in a Persian word or an emoji. A
+  store that already has such a name still opens and shows it, but takes no more reports under it.
+- Names aren't normalized, so two encodings of `café` are two machines.
+- A line that's cut short, and still reads as a report, goes unnoticed.
+- A log that's cut from outside between two records goes unnoticed, and opens without the later ones.
