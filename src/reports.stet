@@ -4,6 +4,10 @@ import ./tracker { Sequence }
 
 pub type Generation = Int where it >= 0
 
+// A report's place in its machine's history. The later of two positions is the greater.
+pub data Position { generation: Generation, sequence: Sequence }
+pub Position is Ordered
+
 // The machine, generation and sequence number identify a report. `change` is positive for a refill
 // and negative for a sale.
 pub data Report {
@@ -12,6 +16,10 @@ pub data Report {
   sequence: Sequence,
   slot: Text,
   change: Int,
+}
+
+pub fn Report.position(self) -> Position {
+  Position { generation: @generation, sequence: @sequence }
 }
 
 pub table Problem | message: Str {

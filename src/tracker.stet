@@ -58,6 +58,17 @@ pub fn Tracker.is_new(self, number: Sequence) -> Bool {
   number > @watermark or @gap_around(number) is not none
 }
 
+// True if every number from `first` to `last` has arrived.
+pub fn Tracker.is_unbroken(self, first: Sequence, last: Sequence) -> Bool {
+  require first <= last
+  claim result == every number in first..=last { @has_seen(number) }
+
+  if last > @watermark { return false }
+  var later = @missing.iter().at_least(first)
+  next = later.next() else return true
+  last < next.value
+}
+
 // Records that `number` has arrived, and returns whether this is the first time.
 pub fn Tracker.admit(edit self, number: Sequence) -> Bool {
   claim result == not (old self).has_seen(number)

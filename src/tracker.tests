@@ -46,6 +46,17 @@ test "a tracker agrees with a plain set" (numbers: List<Small>) {
   }
 }
 
+test "a run is unbroken if each of its numbers has arrived" (numbers: List<Small>) {
+  tracker = tracker_after(numbers.map(number => Sequence(number)))
+  for first in 1..=13 {
+    var has_all = true
+    for last in first..=13 {
+      has_all = has_all and numbers.any(number => number == last)
+      expect tracker.is_unbroken(first, last) == has_all
+    }
+  }
+}
+
 test "a saved tracker comes back the same" (numbers: List<Small>) {
   original = tracker_after(numbers.map(number => Sequence(number)))
   restored = restore(original.stand_in()) else panic("it was refused")
