@@ -1,17 +1,34 @@
 // The stock counts and the duplicate tracking, which only ever change together.
 import bytes { Bytes }
-import ./reports { Generation, Report }
+import ./reports { Generation, Position, Report }
+import ./slot { Slot, Subtotal, Trackers }
 import ./tracker { Tracker }
 
-// Trackers of old generations are kept for good, since a straggler can be any age. A count has 128
-// bits, so that no report is refused for the order in which it came: it would take 2^64 of the
-// largest changes to overflow one.
+// Trackers of old generations are kept for good, since a straggler can be any age.
 pub type Machine {
-  pub readonly trackers: Map<Generation, Tracker> = Map(),
-  pub readonly counts: Map<Text, i128> = Map(),
+  pub readonly trackers: Trackers = Map(),
+  pub readonly slots: Map<Text, Slot> = Map(),
 }
 
-pub Machine is Bytes
+pub Machine is Bytes {
+  is_saved = true
+  version = 2
+
+  // The old snapshot doesn't say where a slot's changes were, so they all go at the very start.
+  fn upgrade(take old: MachineV1) -> Machine {
+    start = Position { generation: 0, sequence: 1 }
+    var slots = Map<Text, Slot>()
+    for name, count in old.counts {
+      slots[name] = Slot.of(Subtotal { position: start, amount: count })
+    }
+
+    Machine { trackers: old.trackers, slots }
+  }
+}
+
+// A machine as it was saved before there were stocktakes.
+data MachineV1 { trackers: Map<Generation, Tracker> = Map(), counts: Map<Text, i128> = Map() }
+pub MachineV1 is Bytes
 
 pub type Inbox { pub readonly machines: Map<Text, Machine> = Map() }
 
@@ -25,7 +42,10 @@ pub spec fn Machine.has_seen(self, report: Report) -> Bool {
   @trackers.get(report.generation) is some(tracker) and tracker.has_seen(report.sequence)
 }
 
-pub spec fn Machine.stock(self, slot: Text) -> Int { @counts.get(slot) else 0 }
+pub spec fn Machine.stock(self, slot: Text) -> Int {
+  kept = @slots.get(slot) else return 0
+  kept.subtotals.sum(subtotal => subtotal.amount)
+}
 
 pub spec fn Inbox.has_seen(self, report: Report) -> Bool {
   @machines.get(report.machine) is some(machine) and machine.has_seen(report)
@@ -73,7 +93,8 @@ pub fn Inbox.apply(edit self, report: Report) -> Verdict {
   edit machine = @machines.get_or_insert(report.machine, Machine {})
   edit tracker = machine.trackers.get_or_insert(report.generation, Tracker.new())
   if not tracker.admit(report.sequence) { return :duplicate }
-  machine.counts.get_or_insert(report.slot, 0) += report.change
+  edit slot = machine.slots.get_or_insert(report.slot, Slot.new())
+  slot.add(Subtotal { position: report.position(), amount: report.change }, machine.trackers)
   :applied
 }
 
@@ -142,6 +163,15 @@ pub fn Inbox.apply_all(edit self, batch: [Report]) -> List<Verdict> {
   }
 
   verdicts
+}
+
+// Frees the room that was kept for gaps which have since been filled.
+pub fn Inbox.condense(edit self) {
+  claim @is_after(old self, [])
+
+  for _, edit machine in @machines {
+    for _, edit slot in machine.slots { slot.condense(machine.trackers) }
+  }
 }
 
 // True if this is `start` with the counts and the tracking of `machine` under `name`.

@@ -1,7 +1,9 @@
 import random
 import ./samples { Sample, report }
 
-fn Inbox.count(self, name: Str, slot: Str) -> i128? { (try @machines.get(name)).counts.get(slot) }
+fn Inbox.count(self, name: Str, slot: Str) -> i128? {
+  (try @machines.get(name)).slots.get(slot)?.count()
+}
 
 test "a repeat changes nothing, even if it names another slot and quantity" {
   var inbox = Inbox.new()

@@ -3,6 +3,7 @@
 // A stocktake that arrives late has to keep the changes that are later than it, so one total isn't
 // enough. But it can only land on a number that hasn't arrived. So the changes in an unbroken run
 // of numbers are all on the same side of it, and one subtotal can stand for them.
+import bytes { Bytes }
 import ./reports { Generation, Position }
 import ./tracker { Tracker }
 
@@ -16,8 +17,10 @@ pub data Subtotal { position: Position, amount: i128 }
 
 // The subtotals are in no particular order.
 pub type Slot { pub readonly subtotals: List<Subtotal> = [] }
+pub Slot is Bytes
 
 pub fn Slot.new() -> Slot { Slot {} }
+pub fn Slot.of(subtotal: Subtotal) -> Slot { Slot { subtotals: [subtotal] } }
 
 // Adds up the changes that are later than `point`, or all of them if it's none.
 fn Slot.sum_after(self, point: Position?) -> i128 {

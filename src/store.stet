@@ -135,13 +135,14 @@ fn put_snapshots(state: Inbox, put: fn([u8])) {
 // If compacting fails, that's logged and the old log stays in use.
 pub fn Store.compact_if_due(edit self) {
   claim wal.BlockingLog.checkpoint_if_due called
-  claim identical(@state, old @state)
-  claim before put_snapshots(state, _) { identical(state, old @state) }
+  claim @state.is_after(old @state, [])
+  claim before put_snapshots(state, _) { state.is_after(old @state, []) }
 
   @log.checkpoint_if_due(put => {
     // Whatever this puts replaces the whole log, so putting nothing would empty the store.
     claim put_snapshots.calls.size == 1
 
+    @state.condense()
     put_snapshots(@state, put)
   })
 }

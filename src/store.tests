@@ -14,7 +14,7 @@ test "a reopened store knows what it has received" {
 
   var second = open("stock")
   expect second.receive([report("m 1 3 A -1"), report("m 1 2 A -2")]) == [:duplicate, :applied]
-  expect load("stock").machines["m"].counts["A"] == 7
+  expect load("stock").machines["m"].slots["A"].count() == 7
 }
 
 test "duplicates take no room on the disk" {
@@ -59,10 +59,22 @@ test "compaction keeps the log small, and keeps the counts and the gaps" {
   expect records < 50
 
   var reopened = open("stock")
-  expect reopened.state.machines["m"].counts["A"] == -2000
-  expect reopened.state.machines["m"].counts["B"] == i128(Int.max_value()) * 2
+  expect reopened.state.machines["m"].slots["A"].count() == -2000
+  expect reopened.state.machines["m"].slots["B"].count() == i128(Int.max_value()) * 2
   expect reopened.receive([report("m 1 5 B 1"), report("m 1 6 B 1"), report("m 2 7 A -1")])
     == [:duplicate, :applied, :duplicate]
+}
+
+test "compaction frees the subtotals of gaps that other slots' reports have filled" {
+  var store = open("stock", compact_after: 0)
+  _ = store.receive(List.filled_by(100, i => report("m 1 {2 * i + 2} A 1")))
+  _ = store.receive(List.filled_by(100, i => report("m 1 {2 * i + 1} B 1")))
+  store.compact_if_due()
+  for state in [store.state, load("stock")] {
+    for _, slot in state.machines["m"].slots {
+      expect slot.subtotals.size == 1 and slot.count() == 100
+    }
+  }
 }
 
 // No proof covers the bytes of a snapshot.
@@ -103,5 +115,5 @@ test "loading starts again if the disk is busy for a while" {
   var store = open("stock")
   _ = store.receive([report("m 1 1 A 10")])
   for _ in 0..50 { Disk.read_at.answer_next(:failed(:busy)) }
-  expect load("stock").machines["m"].counts["A"] == 10
+  expect load("stock").machines["m"].slots["A"].count() == 10
 }

@@ -6,7 +6,10 @@ import ./tracker { Gap }
 // Returns a line for each slot, such as "lobby A3 7".
 pub fn counts(name: Str, machine: Machine) -> Text {
   var lines = ""
-  for slot in machine.counts.keys().sorted() { lines.add("{name} {slot} {machine.counts[slot]}\n") }
+  for slot in machine.slots.keys().sorted() {
+    lines.add("{name} {slot} {machine.slots[slot].count()}\n")
+  }
+
   lines
 }
 
