@@ -3,6 +3,7 @@ import unicode
 import ./tracker { Sequence }
 
 pub type Generation = Int where it >= 0
+pub type Quantity = Int where it >= 0
 
 // A report's place in its machine's history. The later of two positions is the greater.
 pub data Position { generation: Generation, sequence: Sequence }

@@ -4,7 +4,7 @@
 // enough. But it can only land on a number that hasn't arrived. So the changes in an unbroken run
 // of numbers are all on the same side of it, and one subtotal can stand for them.
 import bytes { Bytes }
-import ./reports { Generation, Position }
+import ./reports { Generation, Position, Quantity }
 import ./tracker { Tracker }
 
 pub type Trackers = Map<Generation, Tracker>
@@ -15,28 +15,68 @@ pub type Trackers = Map<Generation, Tracker>
 // of the largest changes to overflow them.
 pub data Subtotal { position: Position, amount: i128 }
 
+pub data Stocktake { position: Position, quantity: Quantity }
+
+// The count starts from a slot's latest stocktake, and the audit compares that with the one before
+// it. No earlier one can ever matter again.
+pub data Stocktakes { latest: Stocktake? = none, previous: Stocktake? = none }
+
 // The subtotals are in no particular order.
-pub type Slot { pub readonly subtotals: List<Subtotal> = [] }
+pub type Slot {
+  pub readonly stocktakes: Stocktakes = Stocktakes {},
+  pub readonly subtotals: List<Subtotal> = [],
+}
+
 pub Slot is Bytes
 
 pub fn Slot.new() -> Slot { Slot {} }
 pub fn Slot.of(subtotal: Subtotal) -> Slot { Slot { subtotals: [subtotal] } }
 
-// Adds up the changes that are later than `point`, or all of them if it's none.
-fn Slot.sum_after(self, point: Position?) -> i128 {
-  @subtotals.sum(subtotal => if is_later(subtotal.position, point) { subtotal.amount } else { 0 })
-}
-
+// With no point, every position is later.
 pub fn is_later(position: Position, point: Position?) -> Bool {
   if point is some(start) { start < position } else { true }
 }
 
-pub fn Slot.count(self) -> i128 { @sum_after(none) }
+// Returns the latest two of these and `added`.
+pub fn Stocktakes.including(self, added: Stocktake) -> Stocktakes {
+  if is_later(added.position, @latest?.position) {
+    Stocktakes { latest: added, previous: @latest }
+  } else if is_later(added.position, @previous?.position) {
+    Stocktakes { latest: @latest, previous: added }
+  } else {
+    self
+  }
+}
 
-fn is_one_run(low: Position, high: Position, trackers: Trackers) -> Bool {
-  require low <= high
+pub fn Slot.take_stock(edit self, stocktake: Stocktake) {
+  @stocktakes = @stocktakes.including(stocktake)
+}
 
+fn Slot.sum_after(self, point: Position?) -> i128 {
+  @subtotals.sum(subtotal => if is_later(subtotal.position, point) { subtotal.amount } else { 0 })
+}
+
+// Returns what the count would be if `start` were the latest stocktake.
+fn Slot.count_from(self, start: Stocktake?) -> i128 {
+  (start?.quantity else 0) + @sum_after(start?.position)
+}
+
+pub fn Slot.count(self) -> i128 { @count_from(@stocktakes.latest) }
+
+// Returns the latest stocktake less the count that the reports before it give, or 0 if there's
+// none. The changes that are later than it are in both of these counts, and so cancel out.
+pub fn Slot.off(self) -> i128 { @count() - @count_from(@stocktakes.previous) }
+
+fn is_between(stocktake: Stocktake?, low: Position, high: Position) -> Bool {
+  stocktake is some(taken) and low <= taken.position < high
+}
+
+// True if no stocktake that matters is between these two changes, and none can arrive there.
+fn Slot.can_join(self, a: Position, b: Position, trackers: Trackers) -> Bool {
+  (low, high) = if a < b { (a, b) } else { (b, a) }
   low.generation == high.generation
+    and not is_between(@stocktakes.latest, low, high)
+    and not is_between(@stocktakes.previous, low, high)
     and trackers.get(low.generation) is some(tracker)
     and tracker.is_unbroken(low.sequence, high.sequence)
 }
@@ -44,19 +84,15 @@ fn is_one_run(low: Position, high: Position, trackers: Trackers) -> Bool {
 // Adds a change, or a subtotal of them, whose number `trackers` already has. It's only joined to
 // the last subtotal, which is enough for reports that come in order. `condense` does the rest.
 pub fn Slot.add(edit self, added: Subtotal, trackers: Trackers) {
-  if @subtotals.last() is some(last) {
-    low = min(last.position, added.position)
-    high = max(last.position, added.position)
-    if is_one_run(low, high, trackers) {
-      @subtotals[@subtotals.size - 1].amount += added.amount
-      return
-    }
+  if @subtotals.last() is some(last) and @can_join(last.position, added.position, trackers) {
+    @subtotals[@subtotals.size - 1].amount += added.amount
+  } else {
+    @subtotals.push(added)
   }
-
-  @subtotals.push(added)
 }
 
-// Joins the subtotals that stragglers have left apart, so that each unbroken run has one at most.
+// Joins the subtotals that stragglers and earlier stocktakes have left apart. Afterwards there's
+// one at most for each unbroken run, and one more for each of the two stocktakes.
 pub fn Slot.condense(edit self, trackers: Trackers) {
   var scattered = replace(edit @subtotals, [])
   scattered.sort_by(subtotal => subtotal.position)

@@ -12,6 +12,10 @@ fn Fixture.change(edit self, position: Position, amount: Int) {
   if @admit(position) { @slot.add(Subtotal { position, amount }, @trackers) }
 }
 
+fn Fixture.take_stock(edit self, position: Position, quantity: Quantity) {
+  if @admit(position) { @slot.take_stock(Stocktake { position, quantity }) }
+}
+
 fn Fixture.amounts(self) -> List<i128> { @slot.subtotals.map(subtotal => subtotal.amount) }
 
 fn at(generation: Generation, sequence: tracker.Sequence) -> Position {
@@ -59,4 +63,33 @@ test "the changes after any missing number still add up" (steps: List<(Sample, B
         == accepted.filter(other => other.0 > point).sum(other => other.1)
     }
   }
+}
+
+test "a late stocktake keeps the later changes, and a straggler only changes how far it's off" {
+  var fixture = Fixture {}
+  fixture.change(at(1, 1), 10)
+  fixture.change(at(1, 5), -1)
+  fixture.change(at(2, 1), -2)
+  fixture.slot.condense(fixture.trackers)
+  fixture.take_stock(at(1, 4), 6)
+  expect fixture.slot.count() == 3 and fixture.slot.off() == -4
+
+  fixture.change(at(1, 3), -3)
+  expect fixture.slot.count() == 3 and fixture.slot.off() == -1
+  fixture.take_stock(at(1, 2), 8)
+  expect fixture.slot.count() == 3 and fixture.slot.off() == 1
+  fixture.take_stock(at(0, 1), 99)
+  expect fixture.slot.count() == 3 and fixture.slot.off() == 1
+}
+
+test "only the last two stocktakes keep changes apart" {
+  var fixture = Fixture {}
+  for turn in 1..=100 {
+    fixture.take_stock(at(1, 2 * turn - 1), 50)
+    fixture.change(at(1, 2 * turn), turn)
+  }
+
+  fixture.slot.condense(fixture.trackers)
+  expect fixture.amounts() == [4851, 99, 100]
+  expect fixture.slot.count() == 150 and fixture.slot.off() == -99
 }
