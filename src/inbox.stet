@@ -1,20 +1,23 @@
 // The stock counts and the duplicate tracking, which only ever change together.
 import bytes { Bytes }
 import ./reports { Generation, Position, Report }
-import ./slot { Slot, Subtotal, Trackers }
-import ./tracker { Tracker }
+import ./slot { Slot, Subtotal, Trackers, is_later }
+import ./tracker { Sequence, Tracker }
 
 // Trackers of old generations are kept for good, since a straggler can be any age.
 pub type Machine {
   pub readonly trackers: Trackers = Map(),
   pub readonly slots: Map<Text, Slot> = Map(),
+  // The latest report that a version without stocktakes saved. It kept no history up to there.
+  pub readonly last_older: Position? = none,
 }
 
 pub Machine is Bytes {
   is_saved = true
   version = 2
 
-  // The old snapshot doesn't say where a slot's changes were, so they all go at the very start.
+  // The old snapshot doesn't say where a slot's changes were, so they all go at the very start,
+  // which is earlier than any stocktake that can be applied.
   fn upgrade(take old: MachineV1) -> Machine {
     start = Position { generation: 0, sequence: 1 }
     var slots = Map<Text, Slot>()
@@ -22,8 +25,19 @@ pub Machine is Bytes {
       slots[name] = Slot.of(Subtotal { position: start, amount: count })
     }
 
-    Machine { trackers: old.trackers, slots }
+    Machine { last_older: last_seen(old.trackers), trackers: old.trackers, slots }
   }
+}
+
+fn last_seen(trackers: Trackers) -> Position? {
+  var last: Position? = none
+  for generation, tracker in trackers {
+    sequence = Sequence.of(tracker.watermark) else continue
+    position = Position { generation, sequence }
+    if is_later(position, last) { last = position }
+  }
+
+  last
 }
 
 // A machine as it was saved before there were stocktakes.
@@ -163,6 +177,14 @@ pub fn Inbox.apply_all(edit self, batch: [Report]) -> List<Verdict> {
   }
 
   verdicts
+}
+
+// Records that a version without stocktakes saved these reports, which have been applied.
+pub fn Inbox.mark_as_older(edit self, batch: [Report]) {
+  for report in batch {
+    edit machine = @machines.get(report.machine) else panic("the report has been applied")
+    if is_later(report.position(), machine.last_older) { machine.last_older = report.position() }
+  }
 }
 
 // Frees the room that was kept for gaps which have since been filled.

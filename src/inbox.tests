@@ -31,6 +31,12 @@ test "a count can go below zero, and beyond 64 bits" {
   expect inbox.count("m", "A") == i128(Int.min_value()) * 3
 }
 
+test "an older snapshot's latest report is the watermark of its highest generation" {
+  var inbox = Inbox.new()
+  _ = inbox.apply_all([report("m 1 9 A 1"), report("m 3 2 A 1"), report("m 2 5 A 1")])
+  expect last_seen(inbox.machines["m"].trackers) == Position { generation: 3, sequence: 2 }
+}
+
 test "however reports are repeated and shuffled, each counts once" (
   samples: List<Sample>,
   seed: u32,

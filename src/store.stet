@@ -14,13 +14,20 @@ const log_name = "inbox"
 pub const default_compact_after = 4 << 20
 
 // A compacted log begins with a snapshot of each machine.
-type Record = reports(List<Report>) | snapshot(name: Text, Machine)
-Record is Bytes { is_saved = true }
+type Record =
+  | batch(List<Report>)
+  | snapshot(name: Text, Machine)
+  | older_batch(List<Report>)  // Only a version without stocktakes writes this.
+
+Record is Bytes {
+  is_saved = true
+  older_batch as "reports"
+}
 
 // Returns false if the record can't be understood.
 fn replay(edit state: Inbox, record: [u8]) -> Bool {
   claim match bytes.try_decode<Record>(record) {
-    some(:reports(batch)) => result and state.is_after(old state, batch)
+    some(:batch(batch) | :older_batch(batch)) => result and state.is_after(old state, batch)
     some(:snapshot(name, machine)) => {
       if (old state).machines.has(name) {
         not result
@@ -35,8 +42,13 @@ fn replay(edit state: Inbox, record: [u8]) -> Bool {
 
   decoded = bytes.try_decode<Record>(record) else return false
   match take decoded {
-    :reports(batch) => {
+    :batch(batch) => {
       _ = state.apply_all(batch)
+      true
+    }
+    :older_batch(batch) => {
+      _ = state.apply_all(batch)
+      state.mark_as_older(batch)
       true
     }
     :snapshot(name, machine) => state.restore(name, machine)
@@ -88,7 +100,7 @@ pub fn Store.receive(edit self, batch: [Report]) -> List<Verdict> {
   // The log gets one record at most, with nothing in it but the batch's new reports.
   claim wal.BlockingLog.append.calls.size <= 1
   claim before wal.BlockingLog.append(_, record) {
-    bytes.spells(record, Record.reports((old @state).new_in(batch)))
+    bytes.spells(record, Record.batch((old @state).new_in(batch)))
   }
 
   // A new report is answered `applied` and changes its slot, and a repeat does neither.
@@ -113,7 +125,7 @@ pub fn Store.receive(edit self, batch: [Report]) -> List<Verdict> {
   }
 
   fresh = batch.filter(report => @state.is_new(report))
-  if not fresh.is_empty() { @log.append(bytes.encode(Record.reports(fresh))) }
+  if not fresh.is_empty() { @log.append(bytes.encode(Record.batch(fresh))) }
   @state.apply_all(batch)
 }
 
@@ -149,6 +161,6 @@ pub fn Store.compact_if_due(edit self) {
 
 spec fn holds(record: [u8], report: Report) -> Bool {
   any batch: List<Report> {
-    bytes.spells(record, Record.reports(batch)) and batch.has(report)
+    bytes.spells(record, Record.batch(batch)) and batch.has(report)
   }
 }

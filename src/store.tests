@@ -94,8 +94,22 @@ test "replaying the snapshots gives back every count, watermark and gap" (
 }
 
 test "a record of reports reads back as it was written" (batch: List<Report>) {
-  decoded = bytes.try_decode<Record>(bytes.encode(Record.reports(batch)))
-  expect decoded is some(:reports(read_back)) and read_back == batch
+  decoded = bytes.try_decode<Record>(bytes.encode(Record.batch(batch)))
+  expect decoded is some(:batch(read_back)) and read_back == batch
+}
+
+test "the latest report that an older version saved is remembered through compaction" {
+  var store = open("stock")
+  older = [report("m 2 3 A 1"), report("m 1 9 A 1"), report("m 2 1 B 1")]
+  store.log.append(bytes.encode(Record.older_batch(older)))
+  store.end()
+
+  var reopened = open("stock", compact_after: each(0, default_compact_after))
+  _ = reopened.receive([report("m 3 1 A 1"), report("n 1 1 A 1")])
+  reopened.compact_if_due()
+  machines = load("stock").machines
+  expect machines["m"].last_older == reports.Position { generation: 2, sequence: 3 }
+  expect machines["n"].last_older is none
 }
 
 test "a second snapshot of a machine is damage" {
