@@ -4,7 +4,9 @@ import ./reports { Problem, Report }
 import ./store { Store }
 
 // A line that isn't blank. A report is named by its position in the batch.
-type Line = report(at: Size) | rejected(number: Size, Problem)
+type Line = report(number: Size, at: Size) | rejected(number: Size, Problem)
+
+const too_early = "it's earlier than a report that an older version saved"
 
 type Feed { lines_read: Size = 0, rejected: Size = 0 }
 
@@ -20,7 +22,10 @@ fn Feed.handle(edit self, edit target: Store, text: [u8]) {
 
   // Both counts carry on from the batch before.
   claim @lines_read == old @lines_read + line_count(text)
-  claim @rejected >= old @rejected and (@rejected > old @rejected) == reports.parse failed _
+  claim @rejected >= old @rejected
+  claim (@rejected > old @rejected)
+    == (reports.parse failed _
+      or any Store.receive(_, _) returned verdicts { verdicts.has(:too_early) })
 
   // The store gets every report that was read, and nothing from a line that was rejected.
   claim before Store.receive(_, batch) {
@@ -48,7 +53,7 @@ fn Feed.handle(edit self, edit target: Store, text: [u8]) {
     }
 
     if parsed is some(report) {
-      lines.push(:report(batch.size))
+      lines.push(:report(@lines_read, batch.size))
       batch.push(report)
     }
 
@@ -56,11 +61,15 @@ fn Feed.handle(edit self, edit target: Store, text: [u8]) {
   }
 
   verdicts = target.receive(batch)
+  @rejected += verdicts.count(verdict => verdict is :too_early)
   var answers = ""
   for line in lines {
     match line {
+      :report(number, at) if verdicts[at] is :too_early => {
+        answers.add("line {number} rejected: {too_early}\n")
+      }
       // The verdict comes last, so that an answer that's cut short can't pass for another report's.
-      :report(at) => {
+      :report(_, at) => {
         report = batch[at]
         answers.add("{report.machine} {report.generation} {report.sequence} {verdicts[at].name}\n")
       }
@@ -77,7 +86,11 @@ fn Feed.handle(edit self, edit target: Store, text: [u8]) {
 pub fn run(edit target: Store, take input: io.Reader) -> Size {
   claim never uses Stdout except [Feed.handle]
   claim if succeeds { last io.Reader.next returned none }
-  claim if succeeds { (result > 0) == reports.parse failed _ }
+  claim if succeeds {
+    (result > 0)
+      == (reports.parse failed _
+        or any Store.receive(_, _) returned verdicts { verdicts.has(:too_early) })
+  }
 
   // A feed may be stopped while it waits, so it never waits with a compaction still to try.
   claim before io.Reader.next(_) {

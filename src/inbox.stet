@@ -1,7 +1,7 @@
 // The stock counts and the duplicate tracking, which only ever change together.
 import bytes { Bytes }
 import ./reports { Generation, Position, Report }
-import ./slot { Slot, Subtotal, Trackers, is_later }
+import ./slot { Slot, Stocktake, Stocktakes, Subtotal, Trackers, has_arrived, is_later }
 import ./tracker { Sequence, Tracker }
 
 // Trackers of old generations are kept for good, since a straggler can be any age.
@@ -46,36 +46,62 @@ pub MachineV1 is Bytes
 
 pub type Inbox { pub readonly machines: Map<Text, Machine> = Map() }
 
-pub type Verdict = applied | duplicate
+pub type Verdict = applied | duplicate | too_early
 
 pub spec fn is_same_report(a: Report, b: Report) -> Bool {
   a.machine == b.machine and a.generation == b.generation and a.sequence == b.sequence
 }
 
 pub spec fn Machine.has_seen(self, report: Report) -> Bool {
-  @trackers.get(report.generation) is some(tracker) and tracker.has_seen(report.sequence)
+  has_arrived(report.position(), @trackers)
 }
 
-pub spec fn Machine.stock(self, slot: Text) -> Int {
-  kept = @slots.get(slot) else return 0
-  kept.subtotals.sum(subtotal => subtotal.amount)
-}
+pub spec fn Machine.slot(self, slot: Text) -> Slot { @slots.get(slot) else Slot.new() }
+pub spec fn Inbox.machine(self, name: Text) -> Machine { @machines.get(name) else Machine {} }
+pub spec fn Inbox.slot(self, name: Text, slot: Text) -> Slot { @machine(name).slot(slot) }
+pub spec fn Inbox.stock(self, name: Text, slot: Text) -> Int { @slot(name, slot).stock() }
 
 pub spec fn Inbox.has_seen(self, report: Report) -> Bool {
-  @machines.get(report.machine) is some(machine) and machine.has_seen(report)
+  @machine(report.machine).has_seen(report)
 }
 
-pub spec fn Inbox.stock(self, name: Text, slot: Text) -> Int {
-  machine = @machines.get(name) else return 0
-  machine.stock(slot)
+pub spec fn Inbox.is_too_early(self, report: Report) -> Bool {
+  report.effect is :stocktake(_)
+    and @machine(report.machine).last_older is some(older)
+    and report.position() < older
 }
 
-spec fn change_to(report: Report, name: Text, slot: Text) -> Int {
-  if report.machine == name and report.slot == slot { report.change } else { 0 }
+pub spec fn Inbox.is_boundary(self, name: Text, slot: Text, point: Position?) -> Bool {
+  @slot(name, slot).is_boundary(point, @machine(name).trackers)
+}
+
+pub spec fn Inbox.has_same_last_older(self, start: Inbox) -> Bool {
+  every name: Text { @machine(name).last_older == start.machine(name).last_older }
+}
+
+// What `report` adds to the changes of a slot that are later than `point`.
+spec fn change_to(report: Report, name: Text, slot: Text, point: Position?) -> Int {
+  :change(change) = report.effect else return 0
+  is_here = report.machine == name and report.slot == slot
+  if is_here and is_later(report.position(), point) { change } else { 0 }
+}
+
+// What `report` makes of a slot's stocktakes.
+spec fn stocktakes_with(kept: Stocktakes, report: Report, name: Text, slot: Text) -> Stocktakes {
+  :stocktake(quantity) = report.effect else return kept
+  is_here = report.machine == name and report.slot == slot
+  if is_here {
+    kept.including(Stocktake { position: report.position(), quantity })
+  } else {
+    kept
+  }
 }
 
 pub fn Inbox.new() -> Inbox {
-  claim every report: Report { not result.has_seen(report) }
+  claim every report: Report {
+    not result.has_seen(report) and not result.is_too_early(report)
+  }
+
   claim every name: Text, slot: Text { result.stock(name, slot) == 0 }
 
   Inbox {}
@@ -89,71 +115,132 @@ pub fn Inbox.is_new(self, report: Report) -> Bool {
   tracker.is_new(report.sequence)
 }
 
+// True of a stocktake whose later changes may be in a count that an older version saved.
+pub fn Inbox.lacks_history_for(self, report: Report) -> Bool {
+  claim result == @is_too_early(report)
+
+  if report.effect is :change(_) { return false }
+  machine = @machines.get(report.machine) else return false
+  machine.last_older is some(older) and report.position() < older
+}
+
 pub fn Inbox.apply(edit self, report: Report) -> Verdict {
   claim (result is :duplicate) == (old self).has_seen(report)
+  claim (result is :applied) == (old self).accepts(report)
+  claim if result is :too_early { identical(self, old self) }
+  claim @has_same_last_older(old self)
 
   // No report is forgotten, and none is taken for another.
   claim every other: Report {
-    @has_seen(other) == (is_same_report(other, report) or (old self).has_seen(other))
+    @has_seen(other)
+      == ((result is :applied and is_same_report(other, report)) or (old self).has_seen(other))
   }
 
-  // A new report changes its own slot and no other, and a duplicate changes none.
+  // A report that's applied changes its own slot and no other, and the rest change none.
   claim every name: Text, slot: Text {
-    @stock(name, slot)
-      == (old self).stock(name, slot)
-        + (if result is :applied { change_to(report, name, slot) } else { 0 })
+    kept = (old self).slot(name, slot).stocktakes
+    @slot(name, slot).stocktakes
+      == if result is :applied { stocktakes_with(kept, report, name, slot) } else { kept }
   }
 
+  claim every name: Text, slot: Text, point: Position? {
+    if @is_boundary(name, slot, point) {
+      @slot(name, slot).changes_after(point)
+        == (old self).slot(name, slot).changes_after(point)
+          + (if result is :applied { change_to(report, name, slot, point) } else { 0 })
+    }
+  }
+
+  if @lacks_history_for(report) and @is_new(report) { return :too_early }
   edit machine = @machines.get_or_insert(report.machine, Machine {})
   edit tracker = machine.trackers.get_or_insert(report.generation, Tracker.new())
   if not tracker.admit(report.sequence) { return :duplicate }
+
+  position = report.position()
   edit slot = machine.slots.get_or_insert(report.slot, Slot.new())
-  slot.add(Subtotal { position: report.position(), amount: report.change }, machine.trackers)
+  match report.effect {
+    :change(amount) => slot.add(Subtotal { position, amount }, machine.trackers)
+    :stocktake(quantity) => slot.take_stock(Stocktake { position, quantity })
+  }
+
   :applied
 }
 
-// What `batch` should add to a slot: the change of the first copy of each report that's not in
-// `start`.
-spec fn total_of_new(start: Inbox, batch: [Report], name: Text, slot: Text) -> Int {
-  last = batch.last() else return 0
-  earlier = batch[..batch.size - 1]
-  is_repeat = start.has_seen(last) or any other in earlier { is_same_report(other, last) }
-  total_of_new(start, earlier, name, slot)
-    + (if is_repeat { 0 } else { change_to(last, name, slot) })
+pub spec fn Inbox.accepts(self, report: Report) -> Bool {
+  not @has_seen(report) and not @is_too_early(report)
 }
 
-// True if this is `start` after `batch` has arrived: it has seen those reports and no others, and
-// each of them has changed stock exactly once.
+// True if this inbox will have seen `report` once `batch` has arrived.
+pub spec fn Inbox.will_have_seen(self, report: Report, batch: [Report]) -> Bool {
+  @has_seen(report) or any other in batch { is_same_report(other, report) and @accepts(other) }
+}
+
+// The reports in `batch` that should be applied: the first copy of each that this inbox accepts.
+pub spec fn Inbox.first_copies(self, batch: [Report]) -> [Report] {
+  last = batch.last() else return []
+  earlier = batch[..batch.size - 1]
+  is_first = @accepts(last) and not @will_have_seen(last, earlier)
+  if is_first { @first_copies(earlier) + [last] } else { @first_copies(earlier) }
+}
+
+spec fn stocktakes_with_all(
+  kept: Stocktakes,
+  applied: [Report],
+  name: Text,
+  slot: Text,
+) -> Stocktakes {
+  last = applied.last() else return kept
+  stocktakes_with(
+    stocktakes_with_all(kept, applied[..applied.size - 1], name, slot),
+    last,
+    name,
+    slot,
+  )
+}
+
+// True if this is `start` after `batch` has arrived: it has seen the reports that it accepts and no
+// others, and each of them has changed its slot exactly once.
 pub spec fn Inbox.is_after(self, start: Inbox, batch: [Report]) -> Bool {
-  is_tracked = every report: Report {
-    @has_seen(report)
-      == (start.has_seen(report) or any other in batch { is_same_report(other, report) })
+  applied = start.first_copies(batch)
+  is_tracked = every report: Report { @has_seen(report) == start.will_have_seen(report, batch) }
+  has_stocktakes = every name: Text, slot: Text {
+    @slot(name, slot).stocktakes
+      == stocktakes_with_all(start.slot(name, slot).stocktakes, applied, name, slot)
   }
 
-  is_counted = every name: Text, slot: Text {
-    @stock(name, slot) == start.stock(name, slot) + total_of_new(start, batch, name, slot)
+  has_changes = every name: Text, slot: Text, point: Position? {
+    if @is_boundary(name, slot, point) {
+      @slot(name, slot).changes_after(point)
+        == start.slot(name, slot).changes_after(point)
+          + applied.sum(report => change_to(report, name, slot, point))
+    }
   }
 
-  is_tracked and is_counted
+  is_tracked and has_stocktakes and has_changes
 }
 
 pub spec fn Inbox.new_in(self, batch: [Report]) -> [Report] {
-  batch.filter(report => not @has_seen(report))
+  batch.filter(report => @accepts(report))
 }
 
 pub proof fn only_new_reports_matter(start: Inbox, batch: [Report]) {
-  claim every name: Text, slot: Text {
-    total_of_new(start, start.new_in(batch), name, slot) == total_of_new(start, batch, name, slot)
-  }
+  claim start.first_copies(start.new_in(batch)) == start.first_copies(batch)
 
   if not batch.is_empty() { only_new_reports_matter(start, batch[..batch.size - 1]) }
 }
 
-// True if each report is called a duplicate exactly when it's in `start` or earlier in `batch`.
+// True if each report is called a duplicate exactly when it's in `start` or was applied earlier in
+// `batch`, and each of the rest is applied unless it's too early.
 pub spec fn are_right(verdicts: [Verdict], start: Inbox, batch: [Report]) -> Bool {
   verdicts.size == batch.size and every at, report in batch {
-    (verdicts[at] is :duplicate)
-      == (start.has_seen(report) or any other in batch[..at] { is_same_report(other, report) })
+    verdicts[at]
+      == if start.will_have_seen(report, batch[..at]) {
+        Verdict.duplicate
+      } else if start.is_too_early(report) {
+        Verdict.too_early
+      } else {
+        Verdict.applied
+      }
   }
 }
 
@@ -161,6 +248,7 @@ pub spec fn are_right(verdicts: [Verdict], start: Inbox, batch: [Report]) -> Boo
 pub fn Inbox.apply_all(edit self, batch: [Report]) -> List<Verdict> {
   claim are_right(result, old self, batch)
   claim @is_after(old self, batch)
+  claim @has_same_last_older(old self)
 
   // Sending reports again never moves a count.
   claim if every report in batch { (old self).has_seen(report) } {
@@ -196,19 +284,11 @@ pub fn Inbox.condense(edit self) {
   }
 }
 
-// True if this is `start` with the counts and the tracking of `machine` under `name`.
+// True if this is `start` with `machine` under `name`.
 pub spec fn Inbox.has_restored(self, start: Inbox, name: Str, machine: Machine) -> Bool {
-  is_tracked = every report: Report {
-    @has_seen(report)
-      == if report.machine == name { machine.has_seen(report) } else { start.has_seen(report) }
+  every other: Text {
+    identical(@machine(other), if other == name { machine } else { start.machine(other) })
   }
-
-  is_counted = every other: Text, slot: Text {
-    @stock(other, slot)
-      == if other == name { machine.stock(slot) } else { start.stock(other, slot) }
-  }
-
-  is_tracked and is_counted
 }
 
 // Puts back a machine that was saved whole. Returns false, and changes nothing, if the inbox

@@ -1,4 +1,5 @@
 import random
+import ./model
 import ./samples { Sample, report }
 
 fn Inbox.count(self, name: Str, slot: Str) -> i128? {
@@ -41,12 +42,11 @@ test "however reports are repeated and shuffled, each counts once" (
   samples: List<Sample>,
   seed: u32,
 ) {
-  var sent = samples.map(sample => sample.report())
-  sent.sort_by(each_one => (each_one.machine[..], each_one.generation, each_one.sequence))
-  sent.dedup_by(each_one => (copy each_one.machine, each_one.generation, each_one.sequence))
+  var sent = List<Sample>()
+  _ = model.feed(edit sent, samples)
 
   var rng = random.new(seed), arrived = List<Report>()
-  for original in sent { arrived.grow_by(1 + rng.below(3), original) }
+  for original in sent { arrived.grow_by(1 + rng.below(3), original.report()) }
   rng.shuffle(edit arrived)
 
   var inbox = Inbox.new()
@@ -54,7 +54,7 @@ test "however reports are repeated and shuffled, each counts once" (
   for original in sent {
     in_slot =
       sent.filter(other => other.machine == original.machine and other.slot == original.slot)
-    expect inbox.count(original.machine, original.slot) == in_slot.sum(other => i128(other.change))
-    expect not inbox.is_new(original)
+    expect inbox.count(original.machine.name, original.slot.name) == model.count(in_slot)
+    expect not inbox.is_new(original.report())
   }
 }

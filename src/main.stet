@@ -10,7 +10,7 @@ import ./views
 
 // Applies vending machines' refill and sale reports to stock counts, each exactly once.
 type Command =
-  // apply lines of MACHINE GENERATION SEQUENCE SLOT CHANGE
+  // apply lines of MACHINE GENERATION SEQUENCE SLOT CHANGE, where a CHANGE of =N is a stocktake
   | feed(store: cli.File, file: cli.File?, FeedOptions)
   // print each slot's stock
   | counts(store: cli.File, machine: Text?)
@@ -43,7 +43,9 @@ fn complain(exit_code: u8, message: Str) -> u8 {
 fn feed_store(folder: Path, file: Path?, options: FeedOptions) -> u8 {
   claim if succeeds { feed.run returned _ }
   claim if succeeds {
-    result == if reports.parse failed _ { 1 } else { 0 }
+    is_any_rejected = reports.parse failed _
+      or any store.Store.receive(_, _) returned verdicts { verdicts.has(:too_early) }
+    result == if is_any_rejected { 1 } else { 0 }
   }
 
   input = io.reader_or_stdin(file)  // This comes first, so that a mistyped name creates no store.

@@ -245,16 +245,63 @@ const real_log_hex =
     + "0a333036373539393731332032200a0a323831323633323639322031393520c1fbbbd2a2053604e43720736db7"
     + "2bd30242413320456c6f626279030141410545706f726368010a0a363630373932323737203d3235310a"
 
-test "a store that an earlier build wrote still opens" with scenarios {
+fn with_older_store(scene: fn()) {
   with_store(() => {
     scenarios.write_file("s/inbox.0", "\n{"-".repeat(62)}\n")
     scenarios.write_file("s/inbox.1", codec.from_hex(real_log_hex) else panic("it isn't hex"))
+    scene()
+  })
+}
+
+test "a store that an earlier build wrote still opens" with scenarios {
+  with_older_store(() => {
     expect run_command("counts s")
       == printed("café A 18446744073709551614\nlobby A3 6\nlobby B1 -2\nporch A 5\n")
     expect run_command("gaps s lobby")
       == printed("lobby 1 watermark 6 missing 2-3,5\nlobby 2 watermark 3 missing 2\n")
     expect run_command("feed s", input: "lobby 1 4 B1 -2\nlobby 1 5 A3 -1\nporch 1 1 A 5\n")
       == printed("lobby 1 4 duplicate\nlobby 1 5 applied\nporch 1 1 duplicate\n")
+  })
+}
+
+const too_early = "rejected: it's earlier than a report that an older version saved"
+
+// The older version has lobby and café in its snapshots, and porch only in a record.
+test "a stocktake that's earlier than an older version's report is rejected" with scenarios {
+  with_older_store(() => {
+    // This is enough to compact the log.
+    _ = run_command(each("feed s", "feed s --compact-after 0"), input: reports_of_turn(0))
+    counts = run_command("counts s")
+    gaps = run_command("gaps s")
+    early = "lobby 2 2 A3 =1\n\nlobby 1 7 C1 =1\nporch 0 9 A =1\ncafé 0 1 A =1\nlobby 1 4 A3 =1\n"
+    expect run_command("feed s", input: early) == CommandResult {
+      exit_code: 1,
+      stdout: "line 1 {too_early}\nline 3 {too_early}\nline 4 {too_early}\n"
+        + "café 0 1 duplicate\nlobby 1 4 duplicate\n",
+      stderr: "refill-inbox: rejected 3 lines\n",
+    }
+
+    expect run_command("counts s") == counts and run_command("gaps s") == gaps
+  })
+}
+
+test "a rejected stocktake leaves its number for a change" with scenarios {
+  with_older_store(() => {
+    expect run_command(
+      "feed s",
+      input: "lobby 2 2 A3 =1\nlobby 2 2 A3 -1\nlobby 2 2 A3 =1\n",
+    ).stdout == "line 1 {too_early}\nlobby 2 2 applied\nlobby 2 2 duplicate\n"
+    expect run_command("counts s lobby") == printed("lobby A3 5\nlobby B1 -2\n")
+  })
+}
+
+test "an older store takes a stocktake that's late, but later than all that it had" with scenarios {
+  command = each("feed s", "feed s --compact-after 0")
+  with_older_store(() => {
+    _ = run_command(command, input: "lobby 2 5 A3 -1\nlobby 3 1 A3 -2\n" + reports_of_turn(0))
+    expect run_command(command, input: "lobby 2 4 A3 =9\nlobby 1 2 A3 -4\n")
+      == printed("lobby 2 4 applied\nlobby 1 2 applied\n")
+    expect run_command("counts s lobby") == printed("lobby A3 6\nlobby B1 -2\n")
   })
 }
 
@@ -420,10 +467,10 @@ test "two commands at once act as if one ran after the other" with scenarios {
 
 fn stream() -> List<Sample> {
   [
-    Sample { machine: :a, generation: 1, sequence: 3, slot: :a, change: 1 },
-    Sample { machine: :a, generation: 2, sequence: 3, slot: :a, change: 2 },
-    Sample { machine: :a, generation: 1, sequence: 1, slot: :a, change: 4 },
-    Sample { machine: :b, generation: 1, sequence: 2, slot: :a, change: 8 },
+    Sample { machine: :a, generation: 1, sequence: 3, slot: :a, effect: :change(1) },
+    Sample { machine: :a, generation: 2, sequence: 3, slot: :a, effect: :change(2) },
+    Sample { machine: :a, generation: 1, sequence: 1, slot: :a, effect: :change(4) },
+    Sample { machine: :b, generation: 1, sequence: 2, slot: :a, effect: :change(8) },
   ]
 }
 

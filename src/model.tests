@@ -3,7 +3,14 @@
 import ./samples { Sample }
 
 pub fn input(samples: [Sample]) -> Text {
-  samples.map(sample => "{id(sample)} {sample.slot.name} {sample.change}\n").join("")
+  samples.map(sample => "{id(sample)} {sample.slot.name} {fifth_field(sample)}\n").join("")
+}
+
+fn fifth_field(sample: Sample) -> Text {
+  match sample.effect {
+    :change(change) => "{change}"
+    :stocktake(quantity) => "={quantity}"
+  }
 }
 
 pub fn id(sample: Sample) -> Text {
@@ -50,13 +57,28 @@ pub fn feed_lines(edit accepted: List<Sample>, lines: [Line]) -> Text {
   answers
 }
 
+fn place(sample: Sample) -> (Int, Int) { (sample.generation, sample.sequence) }
+
+// Plays one slot's reports in the order in which they happened.
+pub fn count(here: [Sample]) -> Int {
+  var held = 0
+  for sample in here.sorted_by(place) {
+    match sample.effect {
+      :change(change) => held += change
+      :stocktake(quantity) => held = quantity
+    }
+  }
+
+  held
+}
+
 pub fn counts(accepted: [Sample]) -> Text {
   var lines = ""
   for machine in ["a", "b"] {
     for slot in ["a", "b"] {
       here = accepted.filter(sample => sample.machine.name == machine and sample.slot.name == slot)
       if here.is_empty() { continue }
-      lines.add("{machine} {slot} {here.sum(sample => Int(sample.change))}\n")
+      lines.add("{machine} {slot} {count(here)}\n")
     }
   }
 

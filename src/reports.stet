@@ -9,14 +9,35 @@ pub type Quantity = Int where it >= 0
 pub data Position { generation: Generation, sequence: Sequence }
 pub Position is Ordered
 
-// The machine, generation and sequence number identify a report. `change` is positive for a refill
-// and negative for a sale.
+// A change is positive for a refill and negative for a sale. A stocktake is what the slot held.
+pub type Effect = change(Int) | stocktake(Quantity)
+
+// The machine, generation and sequence number identify a report.
 pub data Report {
   machine: Text,
   generation: Generation,
   sequence: Sequence,
   slot: Text,
+  effect: Effect,
+}
+
+// A report as it was saved before there were stocktakes.
+pub data ReportV1 {
+  machine: Text,
+  generation: Generation,
+  sequence: Sequence,
+  slot: Text,
   change: Int,
+}
+
+pub fn ReportV1.upgraded(self) -> Report {
+  Report {
+    machine: @machine,
+    generation: @generation,
+    sequence: @sequence,
+    slot: @slot,
+    effect: :change(@change),
+  }
 }
 
 pub fn Report.position(self) -> Position {
@@ -32,6 +53,7 @@ pub table Problem | message: Str {
   bad_generation  | "the generation must be a whole number from 0 to 2^63 - 1"
   bad_sequence    | "the sequence number must be a whole number from 1 to 2^63 - 1"
   bad_change      | "the change must be a whole number from -2^63 to 2^63 - 1"
+  bad_stocktake   | "a stocktake must be = and a whole number from 0 to 2^63 - 1"
 }
 
 const byte_order_mark = "\u{feff}"
@@ -79,7 +101,7 @@ pub fn parse(line: [u8]) -> Report? {
 
   // Count first, since a list of a huge line's words would take many times the line's memory.
   if text.words().count() != 5 { fail Problem.field_count }
-  [machine, generation, sequence, slot, change] =
+  [machine, generation, sequence, slot, effect] =
     text.words().list() else panic("five were counted")
   Report {
     machine: parse_name(machine),
@@ -87,8 +109,13 @@ pub fn parse(line: [u8]) -> Report? {
       else fail Problem.bad_generation,
     sequence: Sequence.of(parse_number(sequence, :bad_sequence)) else fail Problem.bad_sequence,
     slot: parse_name(slot),
-    change: parse_number(change, :bad_change),
+    effect: parse_effect(effect),
   }
+}
+
+fn parse_effect(word: Str) -> Effect {
+  number = word.strip_prefix("=") else return :change(parse_number(word, :bad_change))
+  :stocktake(Quantity.of(parse_number(number, :bad_stocktake)) else fail Problem.bad_stocktake)
 }
 
 fn parse_number(word: Str, problem: Problem) -> Int { word.to_int() else fail problem }

@@ -1,4 +1,10 @@
-const sale = Report { machine: "lobby", generation: 1, sequence: 42, slot: "A3", change: -12 }
+const sale = Report {
+  machine: "lobby",
+  generation: 1,
+  sequence: 42,
+  slot: "A3",
+  effect: :change(-12),
+}
 
 test "spacing, line endings, leading zeros and a byte-order mark make no difference" {
   expect parse("lobby 1 42 A3 -12\n") == sale
@@ -6,7 +12,7 @@ test "spacing, line endings, leading zeros and a byte-order mark make no differe
   expect parse("lobby 01 0042 A3 -12\n") == sale
   expect parse("\u{feff}lobby 1 42 A3 -12\n") == sale
   expect parse("café 0 1 棚 +5\n")
-    == Report { machine: "café", generation: 0, sequence: 1, slot: "棚", change: 5 }
+    == Report { machine: "café", generation: 0, sequence: 1, slot: "棚", effect: :change(5) }
 }
 
 test "a blank line holds no report" {
@@ -27,6 +33,15 @@ test "each malformed line gets its own reason" {
   expect parse("m {each("-1", "x", "9223372036854775808")} 1 A 1\n") fails :bad_generation
   expect parse("m 1 {each("0", "-1", "1.0", "9223372036854775808")} A 1\n") fails :bad_sequence
   expect parse("m 1 1 A {each("-", "1e3", "-9223372036854775809")}\n") fails :bad_change
+}
+
+test "a stocktake has the range and forms of a generation" {
+  number = each("0", "-0", "+7", "007", "9223372036854775807")
+  report = parse("m {number} 1 A ={number}\n") else panic("the line is blank")
+  expect report.effect == :stocktake(report.generation)
+
+  bad = each("", "-1", "+", "=1", "1.0", "1e3", "x", "9223372036854775808")
+  expect parse("m 1 1 A ={bad}\n") fails :bad_stocktake
 }
 
 test "a form feed or a stray carriage return is rejected wherever it is" {
@@ -73,9 +88,12 @@ test "any numbers in range are read back" (
   generation: Generation,
   sequence: Sequence,
   change: Int,
+  quantity: Quantity,
 ) {
   expect parse("m {generation} {sequence} A {change}\n")
-    == Report { machine: "m", generation, sequence, slot: "A", change }
+    == Report { machine: "m", generation, sequence, slot: "A", effect: :change(change) }
+  expect parse("m {generation} {sequence} A ={quantity}\n")
+    == Report { machine: "m", generation, sequence, slot: "A", effect: :stocktake(quantity) }
 }
 
 test "no line makes the parser panic" (start: List<u8>) {

@@ -5,8 +5,10 @@ pub type Name = b | a
 pub type Reset = Int where 0 <= it <= 2
 pub type Number = Int where 1 <= it <= 8
 
+pub type Effect = change(i8) | stocktake(u8)
+
 // With so few names and numbers, generated reports often repeat and fill each other's gaps.
-pub data Sample { machine: Name, generation: Reset, sequence: Number, slot: Name, change: i8 }
+pub data Sample { machine: Name, generation: Reset, sequence: Number, slot: Name, effect: Effect }
 
 pub fn Sample.report(self) -> Report {
   Report {
@@ -14,7 +16,10 @@ pub fn Sample.report(self) -> Report {
     generation: @generation,
     sequence: @sequence,
     slot: @slot.name,
-    change: @change,
+    effect: match @effect {
+      :change(change) => :change(change)
+      :stocktake(quantity) => :stocktake(quantity)
+    },
   }
 }
 

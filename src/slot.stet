@@ -37,6 +37,27 @@ pub fn is_later(position: Position, point: Position?) -> Bool {
   if point is some(start) { start < position } else { true }
 }
 
+pub spec fn has_arrived(position: Position, trackers: Trackers) -> Bool {
+  trackers.get(position.generation) is some(tracker) and tracker.has_seen(position.sequence)
+}
+
+// True of each point that a count may ever have to start from: the very start, a number that hasn't
+// arrived, and the two stocktakes. No subtotal has changes from both sides of one.
+pub spec fn Slot.is_boundary(self, point: Position?, trackers: Trackers) -> Bool {
+  position = point else return true
+  not has_arrived(position, trackers)
+    or point == @stocktakes.latest?.position
+    or point == @stocktakes.previous?.position
+}
+
+pub spec fn Slot.changes_after(self, point: Position?) -> Int {
+  @subtotals.sum(subtotal => if is_later(subtotal.position, point) { subtotal.amount } else { 0 })
+}
+
+pub spec fn Slot.stock(self) -> Int {
+  (@stocktakes.latest?.quantity else 0) + @changes_after(@stocktakes.latest?.position)
+}
+
 // Returns the latest two of these and `added`.
 pub fn Stocktakes.including(self, added: Stocktake) -> Stocktakes {
   if is_later(added.position, @latest?.position) {

@@ -49,12 +49,21 @@ test "the changes after any missing number still add up" (steps: List<(Sample, B
   var fixture = Fixture {}, accepted = List<(Position, Int)>()
   for (sample, condenses) in steps {
     position = at(sample.generation, sample.sequence)
-    if accepted.all(other => other.0 != position) { accepted.push((position, sample.change)) }
-    fixture.change(position, sample.change)
+    match sample.effect {
+      :change(change) => {
+        if accepted.all(other => other.0 != position) { accepted.push((position, change)) }
+        fixture.change(position, change)
+      }
+      :stocktake(quantity) => {
+        accepted.push((position, 0))
+        fixture.take_stock(position, quantity)
+      }
+    }
+
     if condenses { fixture.slot.condense(fixture.trackers) }
   }
 
-  expect fixture.slot.count() == accepted.sum(other => other.1)
+  expect fixture.slot.sum_after(none) == accepted.sum(other => other.1)
   for generation in 0..=2 {
     for sequence in 1..=9 {
       point = at(generation, sequence)

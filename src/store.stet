@@ -8,7 +8,7 @@ import bytes { Bytes }
 import error
 import server/wal
 import ./inbox { Inbox, Machine, Verdict }
-import ./reports { Report }
+import ./reports { Report, ReportV1 }
 
 const log_name = "inbox"
 pub const default_compact_after = 4 << 20
@@ -17,7 +17,7 @@ pub const default_compact_after = 4 << 20
 type Record =
   | batch(List<Report>)
   | snapshot(name: Text, Machine)
-  | older_batch(List<Report>)  // Only a version without stocktakes writes this.
+  | older_batch(List<ReportV1>)  // Only a version without stocktakes writes this.
 
 Record is Bytes {
   is_saved = true
@@ -27,7 +27,10 @@ Record is Bytes {
 // Returns false if the record can't be understood.
 fn replay(edit state: Inbox, record: [u8]) -> Bool {
   claim match bytes.try_decode<Record>(record) {
-    some(:batch(batch) | :older_batch(batch)) => result and state.is_after(old state, batch)
+    some(:batch(batch)) => result and state.is_after(old state, batch)
+    some(:older_batch(older)) => {
+      result and state.is_after(old state, older.map(report => report.upgraded()))
+    }
     some(:snapshot(name, machine)) => {
       if (old state).machines.has(name) {
         not result
@@ -46,7 +49,8 @@ fn replay(edit state: Inbox, record: [u8]) -> Bool {
       _ = state.apply_all(batch)
       true
     }
-    :older_batch(batch) => {
+    :older_batch(older) => {
+      batch = older.map(report => report.upgraded())
       _ = state.apply_all(batch)
       state.mark_as_older(batch)
       true
@@ -89,10 +93,12 @@ pub fn open(folder: Path, compact_after: Size = default_compact_after) -> Store 
 
 // Applies the batch, and returns a verdict for each report once all of them are safe on disk.
 pub fn Store.receive(edit self, batch: [Report]) -> List<Verdict> {
-  // A report is only answered if it was here already, or the log has confirmed a record with it.
+  // A report is only acknowledged if it was here already, or the log has confirmed a record with
+  // it.
   claim if succeeds {
     every report in batch {
       (old @state).has_seen(report)
+        or (old @state).is_too_early(report)
         or any wal.BlockingLog.append(_, record) returned _ { holds(record, report) }
     }
   }
@@ -124,7 +130,7 @@ pub fn Store.receive(edit self, batch: [Report]) -> List<Verdict> {
     fail error.other("the disk has no room to recover the store")
   }
 
-  fresh = batch.filter(report => @state.is_new(report))
+  fresh = batch.filter(report => @state.is_new(report) and not @state.lacks_history_for(report))
   if not fresh.is_empty() { @log.append(bytes.encode(Record.batch(fresh))) }
   @state.apply_all(batch)
 }

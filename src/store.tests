@@ -100,7 +100,10 @@ test "a record of reports reads back as it was written" (batch: List<Report>) {
 
 test "the latest report that an older version saved is remembered through compaction" {
   var store = open("stock")
-  older = [report("m 2 3 A 1"), report("m 1 9 A 1"), report("m 2 1 B 1")]
+  older = [(2, 3), (1, 9), (2, 1)].map(((generation, sequence)) => {
+    ReportV1 { machine: "m", generation, sequence, slot: "A", change: 1 }
+  })
+
   store.log.append(bytes.encode(Record.older_batch(older)))
   store.end()
 
@@ -110,6 +113,11 @@ test "the latest report that an older version saved is remembered through compac
   machines = load("stock").machines
   expect machines["m"].last_older == reports.Position { generation: 2, sequence: 3 }
   expect machines["n"].last_older is none
+
+  // A stocktake that's rejected takes no room on the disk.
+  files = copy Fs.files
+  expect reopened.receive([report("m 2 2 A =1")]) == [:too_early]
+  expect Fs.files == files
 }
 
 test "a second snapshot of a machine is damage" {
