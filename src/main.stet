@@ -16,6 +16,8 @@ type Command =
   | counts(store: cli.File, machine: Text?)
   // print each generation's watermark, and the numbers that are missing below it
   | gaps(store: cli.File, machine: Text?)
+  // print each slot's stock, its latest stocktake, and how many reports are missing since then
+  | audit(store: cli.File, machine: Text?)
 
 data FeedOptions {
   // let the log grow by at least this much before compacting it
@@ -79,6 +81,7 @@ fn run(command: Command) -> u8 {
     :feed(folder, file, options) => feed_store(folder.path(), file?.path(), options)
     :counts(folder, machine) => show(folder.path(), machine, views.counts)
     :gaps(folder, machine) => show(folder.path(), machine, views.gaps)
+    :audit(folder, machine) => show(folder.path(), machine, views.audit)
   }
 }
 

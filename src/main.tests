@@ -4,6 +4,7 @@ import server/scenarios {
   CommandResult, becomes_true, check_all_or_nothing, check_concurrent, main_host, power_loss,
   read_file, run_command, set_disk_fault, start_command,
 }
+import random
 import ./model
 import ./samples { Sample }
 
@@ -131,7 +132,7 @@ test "counts and gaps are sorted, and can be limited to one machine" with scenar
 
 test "a mistyped store or machine is an error, and not an empty list" with scenarios {
   with_store(() => {
-    view = each("counts", "gaps")
+    view = each("counts", "gaps", "audit")
     expect run_command("{view} s") == printed("")
     expect run_command("{view} s m")
       == CommandResult { exit_code: 2, stderr: "refill-inbox: no report has come from m\n" }
@@ -172,6 +173,7 @@ test "a running feed's reports can be viewed" with scenarios {
     expect becomes_true(1s, () => feeder.stdout() == "m 1 2 applied\n")
     expect run_command("counts s") == printed("m A 10\n")
     expect run_command("gaps s") == printed("m 1 watermark 2 missing 1\n")
+    expect run_command("audit s") == printed("m A 10 uncounted missing 1\n")
     feeder.close_input()
     expect feeder.wait_for_exit(1s) == 0
   })
@@ -199,6 +201,131 @@ test "the largest and smallest numbers are kept and printed whole" with scenario
   })
 }
 
+test "stocktakes set counts, and stragglers settle the audit" with scenarios {
+  with_store(() => {
+    first = run_command("feed s --compact-after 0", input: """
+      lobby 1 1 A3 +10
+      lobby 1 2 B1 +4
+      lobby 1 4 A3 -1
+      lobby 1 6 A3 =7
+      lobby 1 8 A3 -2
+      lobby 1 6 A3 =7
+      lobby 1 4 A3 =99
+      lobby 1 6 A3 -5
+      dock 1 1 C2 +8
+      dock 1 3 C2 -1
+      dock 2 1 C2 -2
+      dock 2 3 C2 -1
+
+      """)
+    expect first.exit_code == 0 and first.stdout == """
+      lobby 1 1 applied
+      lobby 1 2 applied
+      lobby 1 4 applied
+      lobby 1 6 applied
+      lobby 1 8 applied
+      lobby 1 6 duplicate
+      lobby 1 4 duplicate
+      lobby 1 6 duplicate
+      dock 1 1 applied
+      dock 1 3 applied
+      dock 2 1 applied
+      dock 2 3 applied
+
+      """
+
+    expect run_command("audit s") == printed("""
+      dock C2 4 uncounted missing 2
+      lobby A3 5 counted 1 6 off -2 missing 1
+      lobby B1 4 uncounted missing 3
+
+      """)
+
+    second = run_command("feed s", input: """
+      lobby 1 5 A3 -1
+      lobby 1 3 A3 =9
+      lobby 1 7 A3 =-1
+      lobby 1 7 A3 =
+      lobby 1 7 A3 =9223372036854775808
+      lobby 1 7 D4 =0
+      dock 1 2 C2 =6
+      dock 1 4 C2 -1
+
+      """)
+    expect second.exit_code == 1 and second.stdout == """
+      lobby 1 5 applied
+      lobby 1 3 applied
+      line 3 rejected: a stocktake must be = and a whole number from 0 to 2^63 - 1
+      line 4 rejected: a stocktake must be = and a whole number from 0 to 2^63 - 1
+      line 5 rejected: a stocktake must be = and a whole number from 0 to 2^63 - 1
+      lobby 1 7 applied
+      dock 1 2 applied
+      dock 1 4 applied
+
+      """
+
+    expect run_command("counts s") == printed("""
+      dock C2 1
+      lobby A3 5
+      lobby B1 4
+      lobby D4 0
+
+      """)
+
+    expect run_command("audit s") == printed("""
+      dock C2 1 counted 1 2 off -2 missing 1
+      lobby A3 5 counted 1 6 off 0 missing 0
+      lobby B1 4 uncounted missing 0
+      lobby D4 0 counted 1 7 off 0 missing 0
+
+      """)
+
+    expect run_command("gaps s") == printed("""
+      dock 1 watermark 4 missing none
+      dock 2 watermark 3 missing 2
+      lobby 1 watermark 8 missing none
+
+      """)
+  })
+}
+
+test "generations are ordered as numbers, and `missing` can pass 64 bits" with scenarios {
+  with_store(() => {
+    fed = run_command("feed s", input: """
+      hall 10 1 A1 =3
+      hall 9 50 A1 =1
+      hall 11 9223372036854775807 A1 -4
+      hall 12 9223372036854775807 A2 +1
+      hall 0 1 A1 +20
+
+      """)
+    expect fed.exit_code == 0 and fed.stdout == """
+      hall 10 1 applied
+      hall 9 50 applied
+      hall 11 9223372036854775807 applied
+      hall 12 9223372036854775807 applied
+      hall 0 1 applied
+
+      """
+
+    expect run_command("audit s hall") == printed("""
+      hall A1 -1 counted 10 1 off 2 missing 18446744073709551612
+      hall A2 1 uncounted missing 18446744073709551661
+
+      """)
+  })
+}
+
+test "the largest stocktakes are kept and printed whole" with scenarios {
+  top = Int.max_value()
+  reports = "m 1 1 A {Int.min_value()}\nm 1 2 A ={top}\nm 1 3 A {top}\n"
+  with_store(() => {
+    expect run_command(each("feed s", "feed s --compact-after 0"), input: reports).exit_code == 0
+    expect run_command("audit s")
+      == printed("m A 18446744073709551614 counted 1 2 off 18446744073709551615 missing 0\n")
+  })
+}
+
 test "every command agrees with a simple model" (runs: [List<Sample>; 3], compacts: Bool)
     with scenarios {
   command = if compacts { "feed s --compact-after 0" } else { "feed s" }
@@ -209,6 +336,28 @@ test "every command agrees with a simple model" (runs: [List<Sample>; 3], compac
       expect run_command(command, input: model.input(samples)) == printed(answers)
       expect run_command("counts s") == printed(model.counts(accepted))
       expect run_command("gaps s") == printed(model.gaps(accepted))
+      expect run_command("audit s") == printed(model.audit(accepted))
+    }
+  })
+}
+
+test "the same reports give the same views in any order, however often they come" (
+  samples: List<Sample>,
+  seed: u32,
+) with scenarios {
+  var sent = List<Sample>(), rng = random.new(seed)
+  _ = model.feed(edit sent, samples)
+  var arrived = sent + sent
+  rng.shuffle(edit arrived)
+  with_store(() => {
+    _ = run_command("feed s", input: model.input(sent))
+    _ = run_command("feed t")
+    for batch in arrived.chunks(arrived.size / 4 + 1) {
+      _ = run_command("feed t --compact-after 0", input: model.input(batch))
+    }
+
+    for view in ["counts", "gaps", "audit"] {
+      expect run_command("{view} t") == run_command("{view} s")
     }
   })
 }
@@ -233,6 +382,7 @@ test "however the input is cut into pieces, a feed agrees with the model" (
     expect feeder.stdout() == model.feed_lines(edit accepted, lines)
     expect run_command("counts s") == printed(model.counts(accepted))
     expect run_command("gaps s") == printed(model.gaps(accepted))
+    expect run_command("audit s") == printed(model.audit(accepted))
   })
 }
 
@@ -302,6 +452,8 @@ test "an older store takes a stocktake that's late, but later than all that it h
     expect run_command(command, input: "lobby 2 4 A3 =9\nlobby 1 2 A3 -4\n")
       == printed("lobby 2 4 applied\nlobby 1 2 applied\n")
     expect run_command("counts s lobby") == printed("lobby A3 6\nlobby B1 -2\n")
+    expect run_command("audit s lobby")
+      == printed("lobby A3 6 counted 2 4 off 7 missing 0\nlobby B1 -2 uncounted missing 3\n")
   })
 }
 

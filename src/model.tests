@@ -85,6 +85,42 @@ pub fn counts(accepted: [Sample]) -> Text {
   lines
 }
 
+pub fn audit(accepted: [Sample]) -> Text {
+  var lines = ""
+  for machine in ["a", "b"] {
+    sent = accepted.filter(sample => sample.machine.name == machine)
+    for slot in ["a", "b"] {
+      here = sent.filter(sample => sample.slot.name == slot).sorted_by(place)
+      if here.is_empty() { continue }
+      var stocktake = "uncounted", counted_at = (-1, 0)
+      for at, sample in here {
+        :stocktake(quantity) = sample.effect else continue
+        off = Int(quantity) - count(here[..at])
+        stocktake = "counted {sample.generation} {sample.sequence} off {off}"
+        counted_at = place(sample)
+      }
+
+      missing_since = missing_places(sent).count(absent => absent > counted_at)
+      lines.add("{machine} {slot} {count(here)} {stocktake} missing {missing_since}\n")
+    }
+  }
+
+  lines
+}
+
+// Lists each number that hasn't come from one machine, though a higher one of its generation has.
+fn missing_places(sent: [Sample]) -> List<(Int, Int)> {
+  var places = List<(Int, Int)>()
+  for sample in sent {
+    for number in 1..sample.sequence {
+      absent: (Int, Int) = (sample.generation, number)
+      if sent.all(other => place(other) != absent) { places.push_unique(absent) }
+    }
+  }
+
+  places
+}
+
 pub fn gaps(accepted: [Sample]) -> Text {
   var lines = ""
   for machine in ["a", "b"] {

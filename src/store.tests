@@ -90,6 +90,7 @@ test "replaying the snapshots gives back every count, watermark and gap" (
   for name, machine in original.machines {
     expect views.counts(name, restored.machines[name]) == views.counts(name, machine)
     expect views.gaps(name, restored.machines[name]) == views.gaps(name, machine)
+    expect views.audit(name, restored.machines[name]) == views.audit(name, machine)
   }
 }
 

@@ -26,4 +26,6 @@ expect 2 '' feed stock missing
 expect 0 'lobby A3 6' counts stock
 expect 0 'lobby 1 watermark 4 missing 3
 lobby 2 watermark 1 missing none' gaps stock lobby
+echo 'lobby 1 5 A3 =9' | expect 0 'lobby 1 5 applied' feed stock
+expect 0 'lobby A3 7 counted 1 5 off 1 missing 0' audit stock
 expect 2 '' counts missing
