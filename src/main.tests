@@ -580,8 +580,11 @@ test "a power cut can take the mark, but not the record before it" with scenario
 
 // Each change is a different power of two, so a count shows which reports are in it, and how often.
 const first_reports = "m 1 1 A 1\nm 1 4 A 2\n"
+
 const later_reports = "m 2 1 A 4\nm 1 2 A 8\nm 1 4 A 2\nn 1 3 B 16\nn 1 7 B 32\nn 2 2 B 64\n"
-const views_of_store: List<Text> = ["counts s", "gaps s"]
+  + "m 1 6 C 256\nm 1 8 C 512\nm 1 7 C =1024\n"
+
+const views_of_store: List<Text> = ["counts s", "gaps s", "audit s"]
 
 test "whatever fails, a batch is saved whole or not at all" with scenarios {
   command = each("feed s", "feed s --compact-after 0")
@@ -600,6 +603,7 @@ test "two commands at once act as if one ran after the other" with scenarios {
     (compacting, compacting),
     (compacting, "counts s"),
     (compacting, "gaps s"),
+    (compacting, "audit s"),
     ("counts s", compacting),
     ("gaps s", "feed s"),
   )
@@ -623,6 +627,7 @@ fn stream() -> List<Sample> {
     Sample { machine: :a, generation: 2, sequence: 3, slot: :a, effect: :change(2) },
     Sample { machine: :a, generation: 1, sequence: 1, slot: :a, effect: :change(4) },
     Sample { machine: :b, generation: 1, sequence: 2, slot: :a, effect: :change(8) },
+    Sample { machine: :a, generation: 1, sequence: 4, slot: :a, effect: :stocktake(16) },
   ]
 }
 
@@ -657,6 +662,7 @@ test "whatever fails, what was acknowledged is kept, and the counts match the ga
     possible = List.filled_by(sent.size - acknowledged + 1, i => copy sent[..acknowledged + i])
     expect possible.map(kept => model.counts(kept)).has(run_command("counts s").stdout)
     expect possible.map(kept => model.gaps(kept)).has(run_command("gaps s").stdout)
+    expect possible.map(kept => model.audit(kept)).has(run_command("audit s").stdout)
 
     // Once a feed has recovered the store, the counts, the gaps and the verdicts have to agree.
     expect run_command("feed s").exit_code == 0
@@ -664,12 +670,35 @@ test "whatever fails, what was acknowledged is kept, and the counts match the ga
     kept = possible.first_where(reports => counts == printed(model.counts(reports)))
       else panic("an acknowledged report was lost, or one was counted twice")
     expect run_command("gaps s") == printed(model.gaps(kept))
+    expect run_command("audit s") == printed(model.audit(kept))
     expect run_command("feed s", input: model.input(sent)) == printed(answers_to(sent, kept.size))
 
     // Every report has now been acknowledged, if only as a duplicate.
     power_loss()
     expect run_command("counts s") == printed(model.counts(sent))
     expect run_command("gaps s") == printed(model.gaps(sent))
+    expect run_command("audit s") == printed(model.audit(sent))
+  })
+}
+
+test "whatever fails as an older store is first fed, it keeps its reports and its limit"
+    with scenarios {
+  command = each("feed s", "feed s --compact-after 0")
+  input = "lobby 2 5 A3 -1\nlobby 2 4 A3 =9\n" + reports_of_turn(0)
+  with_older_store(() => {
+    power_loss()
+    before = views_of_store.map(view => run_command(view))
+    answers = simulate(() => run_command(command, input)).stdout
+    expect run_command("feed s").exit_code == 0
+    recovered = views_of_store.map(view => run_command(view))
+
+    expect run_command("feed s", input: "lobby 2 2 A3 =1\nporch 0 1 A =1\n").stdout
+      == "line 1 {too_early}\nline 2 {too_early}\n"
+    expect run_command("feed s", input).exit_code == 0
+    expect run_command("audit s lobby")
+      == printed("lobby A3 8 counted 2 4 off 3 missing 0\nlobby B1 -2 uncounted missing 4\n")
+    after = views_of_store.map(view => run_command(view))
+    expect recovered == after or (answers == "" and recovered == before)
   })
 }
 

@@ -24,23 +24,51 @@ def change(report):
     return generation * 1_000_000 + sequence
 
 
+def slot(report):
+    """Slot A only has changes, so that each one shows in its count. B has stocktakes too."""
+    return "B" if report[1] % 10 == 0 else "A"
+
+
+def is_stocktake(report):
+    return report[1] % 10_000 == 5000
+
+
 def write_input(reports):
     with open("input", "w") as file:
-        file.writelines(f"m {report[0]} {report[1]} A {change(report)}\n" for report in reports)
+        for report in reports:
+            sign = "=" if is_stocktake(report) else ""
+            file.write(f"m {report[0]} {report[1]} {slot(report)} {sign}{change(report)}\n")
+
+
+def audit_of(kept, absent):
+    lines = []
+    for name in sorted(set(map(slot, kept))):
+        count, counted_at, stocktake = 0, (0, 0), "uncounted"
+        for report in sorted(report for report in kept if slot(report) == name):
+            if is_stocktake(report):
+                stocktake = f"counted {report[0]} {report[1]} off {change(report) - count}"
+                count, counted_at = 0, report
+            count += change(report)
+        missing = sum(report > counted_at for report in absent)
+        lines.append(f"m {name} {count} {stocktake} missing {missing}".split())
+    return lines
 
 
 def kept_reports():
-    """Returns the reports that the gaps say have arrived, after checking them against the count."""
-    kept = set()
+    """Returns the reports that the gaps say have arrived, after checking the other views."""
+    kept, absent = set(), []
     for _, generation, _, watermark, _, missing in view("gaps"):
         numbers = set(range(1, int(watermark) + 1))
         for gap in missing.split(",") if missing != "none" else []:
             ends = gap.split("-")
-            numbers.difference_update(range(int(ends[0]), int(ends[-1]) + 1))
+            run = range(int(ends[0]), int(ends[-1]) + 1)
+            numbers.difference_update(run)
+            absent.extend((int(generation), number) for number in run)
         kept.update((int(generation), number) for number in numbers)
 
-    count = sum(int(line[2]) for line in view("counts"))
-    assert count == sum(map(change, kept)), "the count and the gaps disagree"
+    audit = audit_of(kept, absent)
+    assert view("counts") == [line[:3] for line in audit], "the counts and the gaps disagree"
+    assert view("audit") == audit, "the audit and the gaps disagree"
     return kept
 
 
