@@ -27,6 +27,27 @@ same "$("$PROGRAM" counts steady)" 'm A 2000000'
 size=$(cat steady/* | wc -c)
 [ "$size" -lt 6000000 ] || { echo "the store takes $size bytes"; exit 1; }
 
+# That's so even if the reports come out of order, and some are stocktakes.
+awk 'BEGIN {
+  for (n = 2; n <= 2000000; n += 2) {
+    print "m 1", n, "S" n % 40, (n % 1000 == 0 ? "=7" : 1)
+    print "m 1", n - 1, "S" (n - 1) % 40, 1
+  }
+}' | "$PROGRAM" feed swapped > answers
+same "$("$PROGRAM" audit swapped | head -n 2)" 'm S0 7 counted 1 2000000 off -24 missing 0
+m S1 50000 uncounted missing 0'
+size=$(cat swapped/* | wc -c)
+[ "$size" -lt 6000000 ] || { echo "the store takes $size bytes"; exit 1; }
+
+# 200,000 slots are each counted between two gaps, and one slot then takes stock in every gap.
+awk 'BEGIN {
+  for (n = 1; n <= 200000; n++) { print "m 1", 3 * n - 1, "A 1"; print "m 1", 3 * n, "S" n, "=5" }
+}' | "$PROGRAM" feed counted > answers
+same "$("$PROGRAM" audit counted | head -n 2)" 'm A 200000 uncounted missing 200000
+m S1 5 counted 1 3 off 5 missing 199999'
+awk 'BEGIN { for (n = 1; n <= 200000; n++) print "m 1", 3 * n - 2, "A =9" }' | "$PROGRAM" feed counted > answers
+same "$("$PROGRAM" audit counted | head -n 1)" 'm A 10 counted 1 599998 off -1 missing 0'
+
 # A long feed names each bad line, and still exits with 1 many batches after the last of them.
 awk 'BEGIN { for (n = 1; n <= 300000; n++) print "m 1", n, (n == 2 || n == 200000 ? "A" : "A 1") }' > mixed
 code=0
