@@ -30,8 +30,19 @@ pub Machine is Bytes {
 }
 
 fn last_seen(trackers: Trackers) -> Position? {
+  claim if result is some(position) { has_arrived(position, trackers) }
+  claim every position: Position {
+    if has_arrived(position, trackers) { not is_later(position, result) }
+  }
+
   var last: Position? = none
   for generation, tracker in trackers {
+    invariant every position: Position {
+      if has_arrived(position, trackers) and not _rest.has(position.generation) {
+        not is_later(position, last)
+      }
+    }
+
     sequence = Sequence.of(tracker.watermark) else continue
     position = Position { generation, sequence }
     if is_later(position, last) { last = position }
@@ -130,6 +141,11 @@ pub fn Inbox.apply(edit self, report: Report) -> Verdict {
   claim if result is :too_early { identical(self, old self) }
   claim @has_same_last_older(old self)
 
+  // A point never becomes a boundary, so what was joined never has to be taken apart.
+  claim every name: Text, slot: Text, point: Position? {
+    if @is_boundary(name, slot, point) { (old self).is_boundary(name, slot, point) }
+  }
+
   // No report is forgotten, and none is taken for another.
   claim every other: Report {
     @has_seen(other)
@@ -148,6 +164,16 @@ pub fn Inbox.apply(edit self, report: Report) -> Verdict {
       @slot(name, slot).changes_after(point)
         == (old self).slot(name, slot).changes_after(point)
           + (if result is :applied { change_to(report, name, slot, point) } else { 0 })
+    }
+  }
+
+  // So a change is in the count exactly if it's later than the latest stocktake, or there's none.
+  claim every name: Text, slot: Text {
+    counted_at = (old self).slot(name, slot).stocktakes.latest?.position
+    if report.effect is :change(_) or result is not :applied {
+      @stock(name, slot)
+        == (old self).stock(name, slot)
+          + (if result is :applied { change_to(report, name, slot, counted_at) } else { 0 })
     }
   }
 
@@ -260,6 +286,7 @@ pub fn Inbox.apply_all(edit self, batch: [Report]) -> List<Verdict> {
     // The prover can find these two by itself, but only after a long search.
     invariant are_right(verdicts, old self, batch[..at])
     invariant @is_after(old self, batch[..at])
+    invariant @has_same_last_older(old self)
 
     verdicts.push(@apply(report))
   }
@@ -267,21 +294,59 @@ pub fn Inbox.apply_all(edit self, batch: [Report]) -> List<Verdict> {
   verdicts
 }
 
+// True if each machine's `last_older` is the latest of its own in `start` and its reports in
+// `batch`.
+pub spec fn Inbox.has_marked(self, start: Inbox, batch: [Report]) -> Bool {
+  covers_batch = every report in batch {
+    not is_later(report.position(), @machine(report.machine).last_older)
+  }
+
+  covers_batch and every name: Text {
+    mark = @machine(name).last_older
+    before = start.machine(name).last_older
+    mark == before or any report in batch {
+      report.machine == name and mark == report.position() and is_later(report.position(), before)
+    }
+  }
+}
+
 // Records that a version without stocktakes saved these reports, which have been applied.
 pub fn Inbox.mark_as_older(edit self, batch: [Report]) {
+  claim every name: Text {
+    identical(@machine(name).trackers, (old self).machine(name).trackers)
+      and identical(@machine(name).slots, (old self).machine(name).slots)
+  }
+
+  claim @has_marked(old self, batch)
+
   for report in batch {
     edit machine = @machines.get(report.machine) else panic("the report has been applied")
     if is_later(report.position(), machine.last_older) { machine.last_older = report.position() }
   }
 }
 
+spec fn Machine.stands_for(self, start: Machine) -> Bool {
+  identical(@trackers, start.trackers)
+    and @last_older == start.last_older
+    and every slot: Text { @slot(slot).stands_for(start.slot(slot), @trackers) }
+}
+
+fn Machine.condense(edit self) {
+  claim @stands_for(old self)
+
+  for _, edit slot in @slots { slot.condense(@trackers) }
+}
+
+// True if nothing that arrives or is asked later can tell this from `start`.
+pub spec fn Inbox.stands_for(self, start: Inbox) -> Bool {
+  @is_after(start, []) and @has_same_last_older(start)
+}
+
 // Frees the room that was kept for gaps which have since been filled.
 pub fn Inbox.condense(edit self) {
-  claim @is_after(old self, [])
+  claim @stands_for(old self)
 
-  for _, edit machine in @machines {
-    for _, edit slot in machine.slots { slot.condense(machine.trackers) }
-  }
+  for _, edit machine in @machines { machine.condense() }
 }
 
 // True if this is `start` with `machine` under `name`.

@@ -34,6 +34,11 @@ pub fn Slot.of(subtotal: Subtotal) -> Slot { Slot { subtotals: [subtotal] } }
 
 // With no point, every position is later.
 pub fn is_later(position: Position, point: Position?) -> Bool {
+  claim result
+    == (point is not some(earlier)
+      or position.generation > earlier.generation
+      or (position.generation == earlier.generation and position.sequence > earlier.sequence))
+
   if point is some(start) { start < position } else { true }
 }
 
@@ -50,9 +55,11 @@ pub spec fn Slot.is_boundary(self, point: Position?, trackers: Trackers) -> Bool
     or point == @stocktakes.previous?.position
 }
 
-pub spec fn Slot.changes_after(self, point: Position?) -> Int {
-  @subtotals.sum(subtotal => if is_later(subtotal.position, point) { subtotal.amount } else { 0 })
+spec fn total_after(subtotals: [Subtotal], point: Position?) -> Int {
+  subtotals.sum(subtotal => if is_later(subtotal.position, point) { subtotal.amount } else { 0 })
 }
+
+pub spec fn Slot.changes_after(self, point: Position?) -> Int { total_after(@subtotals, point) }
 
 pub spec fn Slot.stock(self) -> Int {
   (@stocktakes.latest?.quantity else 0) + @changes_after(@stocktakes.latest?.position)
@@ -82,11 +89,22 @@ fn Slot.count_from(self, start: Stocktake?) -> i128 {
   (start?.quantity else 0) + @sum_after(start?.position)
 }
 
-pub fn Slot.count(self) -> i128 { @count_from(@stocktakes.latest) }
+pub fn Slot.count(self) -> i128 {
+  claim result == @stock()
+
+  @count_from(@stocktakes.latest)
+}
 
 // Returns the latest stocktake less the count that the reports before it give, or 0 if there's
 // none. The changes that are later than it are in both of these counts, and so cancel out.
-pub fn Slot.off(self) -> i128 { @count() - @count_from(@stocktakes.previous) }
+pub fn Slot.off(self) -> i128 {
+  claim if @stocktakes.latest is some(latest) {
+    between = @changes_after(@stocktakes.previous?.position) - @changes_after(latest.position)
+    result == latest.quantity - ((@stocktakes.previous?.quantity else 0) + between)
+  }
+
+  @count() - @count_from(@stocktakes.previous)
+}
 
 fn is_between(stocktake: Stocktake?, low: Position, high: Position) -> Bool {
   stocktake is some(taken) and low <= taken.position < high
@@ -94,6 +112,12 @@ fn is_between(stocktake: Stocktake?, low: Position, high: Position) -> Bool {
 
 // True if no stocktake that matters is between these two changes, and none can arrive there.
 fn Slot.can_join(self, a: Position, b: Position, trackers: Trackers) -> Bool {
+  claim if result {
+    every point: Position? {
+      if @is_boundary(point, trackers) { is_later(a, point) == is_later(b, point) }
+    }
+  }
+
   (low, high) = if a < b { (a, b) } else { (b, a) }
   low.generation == high.generation
     and not is_between(@stocktakes.latest, low, high)
@@ -105,6 +129,15 @@ fn Slot.can_join(self, a: Position, b: Position, trackers: Trackers) -> Bool {
 // Adds a change, or a subtotal of them, whose number `trackers` already has. It's only joined to
 // the last subtotal, which is enough for reports that come in order. `condense` does the rest.
 pub fn Slot.add(edit self, added: Subtotal, trackers: Trackers) {
+  claim @stocktakes == old @stocktakes
+  claim every point: Position? {
+    if @is_boundary(point, trackers) {
+      @changes_after(point)
+        == (old self).changes_after(point)
+          + (if is_later(added.position, point) { added.amount } else { 0 })
+    }
+  }
+
   if @subtotals.last() is some(last) and @can_join(last.position, added.position, trackers) {
     @subtotals[@subtotals.size - 1].amount += added.amount
   } else {
@@ -112,10 +145,28 @@ pub fn Slot.add(edit self, added: Subtotal, trackers: Trackers) {
   }
 }
 
+// True if no count or audit can tell this from `start`, whatever arrives later.
+pub spec fn Slot.stands_for(self, start: Slot, trackers: Trackers) -> Bool {
+  @stocktakes == start.stocktakes and every point: Position? {
+    if @is_boundary(point, trackers) { @changes_after(point) == start.changes_after(point) }
+  }
+}
+
 // Joins the subtotals that stragglers and earlier stocktakes have left apart. Afterwards there's
 // one at most for each unbroken run, and one more for each of the two stocktakes.
 pub fn Slot.condense(edit self, trackers: Trackers) {
+  claim @stands_for(old self, trackers)
+
   var scattered = replace(edit @subtotals, [])
   scattered.sort_by(subtotal => subtotal.position)
-  for subtotal in scattered { @add(subtotal, trackers) }
+  for at, subtotal in scattered {
+    invariant @stocktakes == old @stocktakes
+    invariant every point: Position? {
+      if @is_boundary(point, trackers) {
+        @changes_after(point) == total_after(scattered[..at], point)
+      }
+    }
+
+    @add(subtotal, trackers)
+  }
 }

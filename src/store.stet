@@ -27,9 +27,12 @@ Record is Bytes {
 // Returns false if the record can't be understood.
 fn replay(edit state: Inbox, record: [u8]) -> Bool {
   claim match bytes.try_decode<Record>(record) {
-    some(:batch(batch)) => result and state.is_after(old state, batch)
+    some(:batch(batch)) => {
+      result and state.is_after(old state, batch) and state.has_same_last_older(old state)
+    }
     some(:older_batch(older)) => {
-      result and state.is_after(old state, older.map(report => report.upgraded()))
+      batch = older.map(report => report.upgraded())
+      result and state.is_after(old state, batch) and state.has_marked(old state, batch)
     }
     some(:snapshot(name, machine)) => {
       if (old state).machines.has(name) {
@@ -112,6 +115,7 @@ pub fn Store.receive(edit self, batch: [Report]) -> List<Verdict> {
   // A new report is answered `applied` and changes its slot, and a repeat does neither.
   claim if succeeds { inbox.are_right(result, old @state, batch) }
   claim if succeeds { @state.is_after(old @state, batch) }
+  claim @state.has_same_last_older(old @state)
 
   // Replaying that record adds what was added in memory, although it leaves out the old reports.
   claim if succeeds { @state.is_after(old @state, (old @state).new_in(batch)) } by {
@@ -153,8 +157,8 @@ fn put_snapshots(state: Inbox, put: fn([u8])) {
 // If compacting fails, that's logged and the old log stays in use.
 pub fn Store.compact_if_due(edit self) {
   claim wal.BlockingLog.checkpoint_if_due called
-  claim @state.is_after(old @state, [])
-  claim before put_snapshots(state, _) { state.is_after(old @state, []) }
+  claim @state.stands_for(old @state)
+  claim before put_snapshots(state, _) { state.stands_for(old @state) }
 
   @log.checkpoint_if_due(put => {
     // Whatever this puts replaces the whole log, so putting nothing would empty the store.

@@ -66,6 +66,7 @@ pub fn Tracker.is_unbroken(self, first: Sequence, last: Sequence) -> Bool {
   if last > @watermark { return false }
   var later = @missing.iter().at_least(first)
   next = later.next() else return true
+  prove not @has_seen(max(first, next.value))
   last < next.value
 }
 
