@@ -18,14 +18,21 @@ pub Machine is Bytes {
 
   // The old snapshot doesn't say where a slot's changes were, so they all go at the very start,
   // which is earlier than any stocktake that can be applied.
-  fn upgrade(take old: MachineV1) -> Machine {
+  fn upgrade(take saved: MachineV1) -> Machine {
+    claim identical(result.trackers, (old saved).trackers)
+    claim every slot: Text {
+      result.slot(slot).stock() == ((old saved).counts.get(slot) else 0)
+    }
+
+    claim result.last_older == last_seen((old saved).trackers)
+
     start = Position { generation: 0, sequence: 1 }
     var slots = Map<Text, Slot>()
-    for name, count in old.counts {
+    for name, count in saved.counts {
       slots[name] = Slot.of(Subtotal { position: start, amount: count })
     }
 
-    Machine { last_older: last_seen(old.trackers), trackers: old.trackers, slots }
+    Machine { last_older: last_seen(saved.trackers), trackers: saved.trackers, slots }
   }
 }
 
@@ -91,7 +98,7 @@ pub spec fn Inbox.has_same_last_older(self, start: Inbox) -> Bool {
 }
 
 // What `report` adds to the changes of a slot that are later than `point`.
-spec fn change_to(report: Report, name: Text, slot: Text, point: Position?) -> Int {
+pub spec fn change_to(report: Report, name: Text, slot: Text, point: Position?) -> Int {
   :change(change) = report.effect else return 0
   is_here = report.machine == name and report.slot == slot
   if is_here and is_later(report.position(), point) { change } else { 0 }
@@ -209,7 +216,7 @@ pub spec fn Inbox.first_copies(self, batch: [Report]) -> [Report] {
   if is_first { @first_copies(earlier) + [last] } else { @first_copies(earlier) }
 }
 
-spec fn stocktakes_with_all(
+pub spec fn stocktakes_with_all(
   kept: Stocktakes,
   applied: [Report],
   name: Text,

@@ -65,6 +65,12 @@ pub spec fn Slot.stock(self) -> Int {
   (@stocktakes.latest?.quantity else 0) + @changes_after(@stocktakes.latest?.position)
 }
 
+pub spec fn Slot.discrepancy(self) -> Int {
+  latest = @stocktakes.latest else return 0
+  between = @changes_after(@stocktakes.previous?.position) - @changes_after(latest.position)
+  latest.quantity - ((@stocktakes.previous?.quantity else 0) + between)
+}
+
 // Returns the latest two of these and `added`.
 pub fn Stocktakes.including(self, added: Stocktake) -> Stocktakes {
   if is_later(added.position, @latest?.position) {
@@ -95,13 +101,11 @@ pub fn Slot.count(self) -> i128 {
   @count_from(@stocktakes.latest)
 }
 
-// Returns the latest stocktake less the count that the reports before it give, or 0 if there's
-// none. The changes that are later than it are in both of these counts, and so cancel out.
+// Returns the latest stocktake less the count that the reports before it give. The changes that
+// are later than it are in both of these counts, and so cancel out.
 pub fn Slot.off(self) -> i128 {
-  claim if @stocktakes.latest is some(latest) {
-    between = @changes_after(@stocktakes.previous?.position) - @changes_after(latest.position)
-    result == latest.quantity - ((@stocktakes.previous?.quantity else 0) + between)
-  }
+  require @stocktakes.latest is not none
+  claim result == @discrepancy()
 
   @count() - @count_from(@stocktakes.previous)
 }
