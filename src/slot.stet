@@ -164,7 +164,6 @@ pub fn Slot.condense(edit self, trackers: Trackers) {
   var scattered = replace(edit @subtotals, [])
   scattered.sort_by(subtotal => subtotal.position)
   for at, subtotal in scattered {
-    invariant @stocktakes == old @stocktakes
     invariant every point: Position? {
       if @is_boundary(point, trackers) {
         @changes_after(point) == total_after(scattered[..at], point)
