@@ -335,6 +335,7 @@ pub fn Inbox.mark_as_older(edit self, batch: [Report]) {
 spec fn Machine.stands_for(self, start: Machine) -> Bool {
   identical(@trackers, start.trackers)
     and @last_older == start.last_older
+    and @slots.keys() == start.slots.keys()
     and every slot: Text { @slot(slot).stands_for(start.slot(slot), @trackers) }
 }
 
@@ -346,7 +347,12 @@ fn Machine.condense(edit self) {
 
 // True if nothing that arrives or is asked later can tell this from `start`.
 pub spec fn Inbox.stands_for(self, start: Inbox) -> Bool {
-  @is_after(start, []) and @has_same_last_older(start)
+  has_same_names = every name: Text {
+    @machines.has(name) == start.machines.has(name)
+      and @machine(name).slots.keys() == start.machine(name).slots.keys()
+  }
+
+  has_same_names and @is_after(start, []) and @has_same_last_older(start)
 }
 
 // Frees the room that was kept for gaps which have since been filled.
