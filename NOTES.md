@@ -30,7 +30,6 @@ number. A report is either a change or a stocktake, and both kinds share the mac
 ## Other rules
 - Rule 9 holds for good, whichever slot the later report was for, and whether or not the older
   version had compacted it. A change is never rejected for that reason.
-- Once this version has saved a report or compacted, an older one refuses the store as damaged.
 - A year of 500 machines (8.5 million reports, 40 slots each, 0.2% lost) may take twice as long to
   feed as it did before there were stocktakes.
 - A report's line has to end with a newline, even the last one, or it may have been cut short.

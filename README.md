@@ -1,7 +1,8 @@
 # refill-inbox
 
 A crash-safe file store that applies vending machines' refill and sale reports exactly once, even
-if they arrive late, repeated or out of order, or after a machine has restarted its numbering.
+if they arrive late, repeated or out of order, or after a machine has restarted its numbering. A
+stocktake puts a slot right after reports were lost, and an audit shows which counts to trust.
 
 ## Running it
 Build it with `stet build -o refill-inbox`. A report is a line of
@@ -24,36 +25,82 @@ Build it with `stet build -o refill-inbox`. A report is a line of
 - `feed STORE [FILE]` reads the file or standard input, and answers each line as it arrives. Both
   `applied` and `duplicate` mean that the report is safe on disk. After a crash, send again whatever
   wasn't answered, or everything. A bad line gets `line N rejected: …`, and the rest go on.
-- `counts STORE [MACHINE]` and `gaps STORE [MACHINE]` print the stock and the missing numbers. They
-  work while a feed is running, but a second feed is refused.
+- `counts STORE [MACHINE]`, `gaps STORE [MACHINE]` and `audit STORE [MACHINE]` print the stock, the
+  missing numbers and the audit. They work while a feed is running, but a second feed is refused.
 - The exit code is 0 on success, 1 if some lines were rejected, and 2 if the command couldn't finish.
+
+## Stocktakes and the audit
+A report whose last field is `=N` says that the slot held exactly N at that point. It's numbered and
+answered like any other. A slot's count is its latest stocktake plus its changes that are later than
+that, where the later report has the higher generation, or else the higher number.
+
+    $ printf 'lobby 1 6 A3 =7\nlobby 2 3 B1 +4\n' | ./refill-inbox feed data
+    lobby 1 6 applied
+    lobby 2 3 applied
+    $ ./refill-inbox audit data
+    lobby A3 5 counted 1 6 off -1 missing 1
+    lobby B1 4 uncounted missing 3
+
+After the count come the generation and number of the latest stocktake. `off` is its N less the
+count that the earlier reports give, so it shows theft, and a straggler can change it. `missing` is
+how many numbers in the machine's gaps are later than the stocktake, or all of them if the slot is
+uncounted. Any of those may be for this slot.
+
+## Limits
+- **A store from a version without stocktakes** opens with the same counts and gaps, but its history
+  may be gone. So if that version saved a later report from the same machine, a stocktake that isn't
+  a duplicate is rejected with "it's earlier than a report that an older version saved", and its
+  number stays unused. Once this version has saved a report or compacted, the older one refuses the
+  store.
+- **Names aren't normalized.** Two encodings of `café` are two machines, so a report that's sent
+  again in the other encoding counts again.
+- **A cut line that still reads as a report goes unnoticed.** If `-12` loses its `2` and a newline
+  follows, -1 is applied, and the real report is then a duplicate. The same goes for `=12`.
+- **A log that's cut from outside between two records goes unnoticed,** as after a bad copy. It opens
+  without the later reports, though they were acknowledged.
+- **A report that's lost above a watermark,** such as the last one before a reset, leaves no gap, so
+  `missing` can't count it.
 
 ## The files
 A store is a folder with a checksummed write-ahead log, kept by Stet's `server/wal` in `inbox.0` and
 `inbox.1`. Each batch of new reports is one record and one sync. The log is compacted into a
 snapshot of each machine once it has grown by 4 MiB (`feed --compact-after BYTES`), or by the size
-of the snapshots if that's more. Each command loads the whole state into memory. Five million
-shuffled reports from 50,000 machines took 7 seconds, 370 MB of memory and 26 MB of disk.
+of the snapshots if that's more. A snapshot has each slot's last two stocktakes, and a subtotal of
+its changes for each unbroken run of numbers, split at those two (src/slot.stet).
+
+Each command loads the whole state into memory. A year of 500 machines (8.5 million reports, 40
+slots each, 0.2% lost) took 14 seconds, 55 MB of memory and 13 MB of disk. That's about 1.5 times as
+long as before stocktakes, which slow/year.sh measures. Five million shuffled reports from 50,000
+machines, with 40 slots each, took 20 seconds, 780 MB of memory and 100 MB of disk.
 
 ## What's proved
-Each proof is about one step that runs to its end. They take the log's word that a record which it
+Each proof is about steps that run to their end. They take the log's word that a record which it
 confirms is on disk.
 
-- **Exactly once.** The store calls a report a duplicate exactly when its machine, generation and
-  number have come before. A new one changes its own slot by its quantity, and a duplicate changes
-  no count.
+- **Exactly once.** The store calls a report a duplicate exactly when one with its machine,
+  generation and number has been applied before. A new one is applied unless it's a stocktake that's
+  too early for an older store. One that's applied changes no other slot, and the rest change no
+  count or gap.
+- **Counts.** In a store that began empty, after any batches and compactions, a slot's count is its
+  latest stocktake plus each applied change that's later than that, once. `off` is that stocktake
+  less the count that the earlier reports give. Neither depends on the order in which those reports
+  were applied (src/history.stet).
+- **Older stores.** Upgrading a decoded snapshot keeps its counts and gaps. The limit on a machine's
+  stocktakes is the latest report in its older snapshot and records, and no new batch or compaction
+  moves it.
 - **Gaps.** The watermark is the highest number seen, and the gaps are exactly the numbers missing
   below it. Turning them into a snapshot's list of gaps and back loses nothing.
-- **Saving.** The store only gives a verdict on a report that it already had, or that's in a record
-  which the log has confirmed, and only once the log has said that it needs no repair. A batch makes
-  one record at most, which holds just the reports that the store didn't have. A batch fails only if
-  the log does, and then the state in memory doesn't change.
+- **Saving.** The store only gives a verdict on a report that it already had, that's too early, or
+  that's in a record which the log has confirmed, and only once the log has said that it needs no
+  repair. A batch makes one record at most, which holds just the reports that the store didn't have
+  and that aren't too early. A batch fails only if the log does, and then the state in memory doesn't
+  change.
 - **Replaying.** Once it's decoded, a record of reports adds the same counts and tracking as its
   batch did. A snapshot puts back its own machine, and leaves the others alone. A record that can't
   be decoded, or a snapshot of a machine that's already there, is refused and changes nothing.
 - **Compacting.** A feed asks the log to compact, if that's due, before it first reads, and
-  between each batch and the next read. Each compaction encodes one snapshot of each machine, and
-  doesn't change the state in memory.
+  between each batch and the next read. Each compaction encodes one snapshot of each machine. It
+  keeps every machine, slot, count and gap, and every sum that a later stocktake could need.
 - **Feeding.** The store gets every report that was parsed and no others. A batch's answers are
   printed only after its verdicts, and it fails if they can't be. The count of lines carries on from
   batch to batch. A feed that finishes has read its input to the end, which for a file is where it
@@ -62,23 +109,27 @@ confirms is on disk.
 - **Parsing.** A line without its newline is never read as a report. No report's name has a
   character that the parser's list calls invisible.
 - **Files.** Only opening the store, receiving a batch and compacting can change a file. Only `feed`
-  opens it, so `counts` and `gaps` never change one.
+  opens it, so `counts`, `gaps` and `audit` never change one.
 
 ## What's only tested
 - Recovery as a whole: that records decode to what was written, that opening replays each one once,
   that each snapshot reaches the log, and that compaction swaps the files safely. So it's tested,
-  and not proved, that after a crash an acknowledged report is kept and the counts agree with the
-  gaps. The tests simulate a kill, a power cut and a failing disk at each file operation, recover on
-  a full disk, run commands at the same time, and kill the built program at random moments.
-- That the log stays small however feeds end, that an earlier build's store still opens, and that
-  `counts` and `gaps` retry a busy store and then give up.
+  and not proved, that after a crash an acknowledged report is kept and the counts, gaps and audit
+  agree. The tests simulate a kill, a power cut and a failing disk at each file operation, even in an
+  older store's first feed. They recover on a full disk, run commands at the same time, and kill the
+  built program at random moments.
+- The audit's `missing`, and which slots are listed. Both are compared with a model.
+- That an older version's real log still opens with the same counts, and its `off` afterwards.
+- That an unbroken run takes no more room as it grows, that the log stays small however feeds end,
+  and that a view retries a busy store and then gives up.
 - What happens to a damaged log, as NOTES.md describes it. The tests flip a bit in each byte of a
   small log, tear its last record, and damage a snapshot.
 - Cutting the input into lines, matching each answer and line number to its line, the total of
-  rejected lines, and the text of `counts` and `gaps`. Most of these are compared with a model.
-- Reading a line's fields: that a valid line is accepted, what separates the fields, and which
-  characters are on the list of invisible ones.
+  rejected lines, and the text of `counts`, `gaps` and `audit`. Most of these are compared with a
+  model.
+- Reading a line's fields: that a valid line is accepted, what separates the fields, what's a
+  stocktake, and which characters are on the list of invisible ones.
 
 ## What's checked at run time
-That a count fits in 128 bits, which would take 2^64 reports to break. A record's checksum, its
-numbers' ranges and the order of a snapshot's gaps are checked as it's read.
+That a count, `off` and `missing` fit in 128 bits, which would take some 2^64 reports to break. A
+record's checksum, its numbers' ranges and the order of a snapshot's gaps are checked as it's read.
