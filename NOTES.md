@@ -1,11 +1,19 @@
 # Notes
 
 ## Open questions
-None. The seven that the owner has settled are at the end.
+- **Does an emptying reach a slot that the store first hears of afterwards?** It does here. The
+  ticket says "each slot that the store has", but if that meant only the slots it had when the
+  emptying arrived, rule 2 would break: `m 1 1 A +5` and `m 1 2 emptied` would leave 0 in one order
+  and 5 in the other. So even a slot that's first used after an emptying is audited as counted
+  there, with `off 0`.
+
+The seven that the owner has settled are at the end.
 
 ## Rules that must always hold
 Of a machine's reports, the *later* has the higher generation, or the same generation and the higher
-number. A report is either a change or a stocktake, and both kinds share the machine's numbering.
+number. A report is a change, a stocktake or an emptying, and all kinds share the machine's numbering.
+In every rule, an emptying is a stocktake of 0 for each of its machine's slots, whether the store
+hears of the slot before or after it.
 
 1. A slot's count is its latest stocktake, or 0 if it has none, plus its changes that are later than
    that. Each of those is in the count exactly once, and no other change is.
@@ -26,10 +34,14 @@ number. A report is either a change or a stocktake, and both kinds share the mac
    saved a later report from the same machine, a stocktake that isn't a duplicate is rejected.
 10. A compacted store, and its memory, may grow with slots, generations and gaps, but not with the
     length of an unbroken run of reports.
+11. An emptying lists no slot of its own and changes no other machine. A repeat of it changes nothing.
+12. Whenever the process is killed, an emptying has reached all of its machine's slots or none.
 
 ## Other rules
 - Rule 9 holds for good, whichever slot the later report was for, and whether or not the older
   version had compacted it. A change is never rejected for that reason.
+- A line of four fields that doesn't end with exactly `emptied` is rejected for its number of fields,
+  whatever else is wrong with it.
 - A year of 500 machines (8.5 million reports, 40 slots each, 0.2% lost) may take twice as long to
   feed as it did before there were stocktakes.
 - A report's line has to end with a newline, even the last one, or it may have been cut short.
