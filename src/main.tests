@@ -395,13 +395,15 @@ const real_log_hex =
     + "0a333036373539393731332032200a0a323831323633323639322031393520c1fbbbd2a2053604e43720736db7"
     + "2bd30242413320456c6f626279030141410545706f726368010a0a363630373932323737203d3235310a"
 
-fn with_older_store(scene: fn()) {
+fn with_log(hex: Str, scene: fn()) {
   with_store(() => {
     scenarios.write_file("s/inbox.0", "\n{"-".repeat(62)}\n")
-    scenarios.write_file("s/inbox.1", codec.from_hex(real_log_hex) else panic("it isn't hex"))
+    scenarios.write_file("s/inbox.1", codec.from_hex(hex) else panic("it isn't hex"))
     scene()
   })
 }
+
+fn with_older_store(scene: fn()) { with_log(real_log_hex, scene) }
 
 test "a store that an earlier build wrote still opens" with scenarios {
   with_older_store(() => {
@@ -454,6 +456,32 @@ test "an older store takes a stocktake that's late, but later than all that it h
     expect run_command("counts s lobby") == printed("lobby A3 6\nlobby B1 -2\n")
     expect run_command("audit s lobby")
       == printed("lobby A3 6 counted 2 4 off 7 missing 0\nlobby B1 -2 uncounted missing 3\n")
+  })
+}
+
+// The last build without emptyings wrote this log. It has a snapshot of lobby's 1 A3 +10, 2 B1 +4,
+// 4 A3 -1 and 5 A3 =7, and then a record of its 7 B1 -1 and 8 C1 =3, and of porch's 1 A +5.
+const stocktake_log_hex =
+  "0a0a0a0a0a0a0a0a0a0a0a0a0a0a0a0a0a0a0a0a0a0a0a0a0a0a0a0a0a0a0a0a0a0a0a0a0a0a0a0a0a0a0a0a0a"
+    + "0a31373531373535313030202332203231300a0a32373436313531393437203020c22ea1456c6f626279840000"
+    + "5052b579d8f4026201829e2226fca102c090f8bb030305e06442413382d9009a55a202cc3945ddfb4a8236042b"
+    + "d30101208236042bd30104823603731182aac445dd078236042bd30105e042423182d9009a55a102cc3945dd04"
+    + "8236042bd301028236037311e0e00a0a323138343231333439362031200a0a3432333735373730383420323130"
+    + "20c1f8c5a3053604e4376db72bd33ae301424231456c6f62627907c120732001424331456c6f62627908c1e568"
+    + "0301414145706f72636801c12073050a0a383635333835373733203d3238360a"
+
+test "a store from before emptyings opens with the same views" with scenarios {
+  with_log(stocktake_log_hex, () => {
+    expect run_command("counts s") == printed("lobby A3 7\nlobby B1 3\nlobby C1 3\nporch A 5\n")
+    expect run_command("gaps s")
+      == printed("lobby 1 watermark 8 missing 3,6\nporch 1 watermark 1 missing none\n")
+    expect run_command("audit s") == printed("""
+      lobby A3 7 counted 1 5 off -2 missing 1
+      lobby B1 3 uncounted missing 2
+      lobby C1 3 counted 1 8 off 3 missing 0
+      porch A 5 uncounted missing 0
+
+      """)
   })
 }
 
