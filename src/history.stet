@@ -5,8 +5,8 @@ import ./reports { Position, Report }
 import ./slot { Stocktake, Stocktakes, is_later }
 
 spec fn stocktake_in(report: Report, name: Text, slot: Text) -> Stocktake? {
-  :stocktake(quantity) = report.effect else return none
-  if report.machine != name or report.slot != slot { return none }
+  :stocktake(counted, quantity) = report.effect else return none
+  if report.machine != name or counted != slot { return none }
   Stocktake { position: report.position(), quantity }
 }
 
@@ -142,7 +142,7 @@ pub proof fn steps_add_up(
   } by {
     stocktakes_land_on_boundaries(middle, second, name, slot)
     if point is some(Position { generation, sequence }) {
-      spec report = Report { machine: name, generation, sequence, slot, effect: :change(0) }
+      spec report = Report { machine: name, generation, sequence, effect: :change(slot, 0) }
       prove if middle.has_seen(report) { end.has_seen(report) }
     }
   }

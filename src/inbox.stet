@@ -84,7 +84,7 @@ pub spec fn Inbox.has_seen(self, report: Report) -> Bool {
 }
 
 pub spec fn Inbox.is_too_early(self, report: Report) -> Bool {
-  report.effect is :stocktake(_)
+  report.effect is :stocktake(_, _)
     and @machine(report.machine).last_older is some(older)
     and report.position() < older
 }
@@ -99,15 +99,15 @@ pub spec fn Inbox.has_same_last_older(self, start: Inbox) -> Bool {
 
 // What `report` adds to the changes of a slot that are later than `point`.
 pub spec fn change_to(report: Report, name: Text, slot: Text, point: Position?) -> Int {
-  :change(change) = report.effect else return 0
-  is_here = report.machine == name and report.slot == slot
+  :change(changed, change) = report.effect else return 0
+  is_here = report.machine == name and changed == slot
   if is_here and is_later(report.position(), point) { change } else { 0 }
 }
 
 // What `report` makes of a slot's stocktakes.
 spec fn stocktakes_with(kept: Stocktakes, report: Report, name: Text, slot: Text) -> Stocktakes {
-  :stocktake(quantity) = report.effect else return kept
-  is_here = report.machine == name and report.slot == slot
+  :stocktake(counted, quantity) = report.effect else return kept
+  is_here = report.machine == name and counted == slot
   if is_here {
     kept.including(Stocktake { position: report.position(), quantity })
   } else {
@@ -137,7 +137,7 @@ pub fn Inbox.is_new(self, report: Report) -> Bool {
 pub fn Inbox.lacks_history_for(self, report: Report) -> Bool {
   claim result == @is_too_early(report)
 
-  if report.effect is :change(_) { return false }
+  if report.effect is :change(_, _) { return false }
   machine = @machines.get(report.machine) else return false
   machine.last_older is some(older) and report.position() < older
 }
@@ -177,7 +177,7 @@ pub fn Inbox.apply(edit self, report: Report) -> Verdict {
   // So a change is in the count exactly if it's later than the latest stocktake, or there's none.
   claim every name: Text, slot: Text {
     counted_at = (old self).slot(name, slot).stocktakes.latest?.position
-    if report.effect is :change(_) or result is not :applied {
+    if report.effect is :change(_, _) or result is not :applied {
       @stock(name, slot)
         == (old self).stock(name, slot)
           + (if result is :applied { change_to(report, name, slot, counted_at) } else { 0 })
@@ -190,10 +190,15 @@ pub fn Inbox.apply(edit self, report: Report) -> Verdict {
   if not tracker.admit(report.sequence) { return :duplicate }
 
   position = report.position()
-  edit slot = machine.slots.get_or_insert(report.slot, Slot.new())
   match report.effect {
-    :change(amount) => slot.add(Subtotal { position, amount }, machine.trackers)
-    :stocktake(quantity) => slot.take_stock(Stocktake { position, quantity })
+    :change(name, amount) => {
+      edit slot = machine.slots.get_or_insert(name, Slot.new())
+      slot.add(Subtotal { position, amount }, machine.trackers)
+    }
+    :stocktake(name, quantity) => {
+      edit slot = machine.slots.get_or_insert(name, Slot.new())
+      slot.take_stock(Stocktake { position, quantity })
+    }
   }
 
   :applied

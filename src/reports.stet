@@ -1,4 +1,5 @@
 // A machine's report, and the line of text that it arrives as.
+import bytes { Bytes }
 import unicode
 import ./tracker { Sequence }
 
@@ -10,16 +11,41 @@ pub data Position { generation: Generation, sequence: Sequence }
 pub Position is Ordered
 
 // A change is positive for a refill and negative for a sale. A stocktake is what the slot held.
-pub type Effect = change(Int) | stocktake(Quantity)
+pub type Effect = change(slot: Text, Int) | stocktake(slot: Text, Quantity)
 
 // The machine, generation and sequence number identify a report.
-pub data Report {
+pub data Report { machine: Text, generation: Generation, sequence: Sequence, effect: Effect }
+
+pub Report is Bytes {
+  version = 2
+
+  fn upgrade(take saved: SlotReport) -> Report {
+    effect: Effect = match saved.effect {
+      :change(amount) => :change(saved.slot, amount)
+      :stocktake(quantity) => :stocktake(saved.slot, quantity)
+    }
+
+    Report {
+      machine: saved.machine,
+      generation: saved.generation,
+      sequence: saved.sequence,
+      effect,
+    }
+  }
+}
+
+// A report as it was saved once there were stocktakes, but no emptyings.
+data SlotReport {
   machine: Text,
   generation: Generation,
   sequence: Sequence,
   slot: Text,
-  effect: Effect,
+  effect: SlotEffect,
 }
+
+pub SlotReport is Bytes
+
+type SlotEffect = change(Int) | stocktake(Quantity)
 
 // A report as it was saved before there were stocktakes.
 pub data ReportV1 {
@@ -35,13 +61,18 @@ pub fn ReportV1.upgraded(self) -> Report {
     machine: @machine,
     generation: @generation,
     sequence: @sequence,
-    slot: @slot,
-    effect: :change(@change),
+    effect: :change(@slot, @change),
   }
 }
 
 pub fn Report.position(self) -> Position {
   Position { generation: @generation, sequence: @sequence }
+}
+
+spec fn Report.names(self) -> [Text] {
+  match @effect {
+    :change(slot, _) | :stocktake(slot, _) => [@machine, slot]
+  }
 }
 
 pub table Problem | message: Str {
@@ -84,7 +115,7 @@ pub fn parse(line: [u8]) -> Report? {
   // If "-12" were cut to "-1" and applied, the whole report would later pass for a duplicate.
   claim if succeeds and result is not none { line.last() == '\n' }
   claim if succeeds and result is some(report) {
-    every name in [report.machine, report.slot] {
+    every name in report.names() {
       every char in name.chars { not is_invisible(char) }
     }
   }
@@ -108,14 +139,14 @@ pub fn parse(line: [u8]) -> Report? {
     generation: Generation.of(parse_number(generation, :bad_generation))
       else fail Problem.bad_generation,
     sequence: Sequence.of(parse_number(sequence, :bad_sequence)) else fail Problem.bad_sequence,
-    slot: parse_name(slot),
-    effect: parse_effect(effect),
+    effect: parse_effect(parse_name(slot), effect),
   }
 }
 
-fn parse_effect(word: Str) -> Effect {
-  number = word.strip_prefix("=") else return :change(parse_number(word, :bad_change))
-  :stocktake(Quantity.of(parse_number(number, :bad_stocktake)) else fail Problem.bad_stocktake)
+fn parse_effect(take slot: Text, word: Str) -> Effect {
+  number = word.strip_prefix("=") else return :change(slot, parse_number(word, :bad_change))
+  quantity = Quantity.of(parse_number(number, :bad_stocktake)) else fail Problem.bad_stocktake
+  :stocktake(slot, quantity)
 }
 
 fn parse_number(word: Str, problem: Problem) -> Int { word.to_int() else fail problem }

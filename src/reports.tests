@@ -1,10 +1,4 @@
-const sale = Report {
-  machine: "lobby",
-  generation: 1,
-  sequence: 42,
-  slot: "A3",
-  effect: :change(-12),
-}
+const sale = Report { machine: "lobby", generation: 1, sequence: 42, effect: :change("A3", -12) }
 
 test "spacing, line endings, leading zeros and a byte-order mark make no difference" {
   expect parse("lobby 1 42 A3 -12\n") == sale
@@ -12,7 +6,7 @@ test "spacing, line endings, leading zeros and a byte-order mark make no differe
   expect parse("lobby 01 0042 A3 -12\n") == sale
   expect parse("\u{feff}lobby 1 42 A3 -12\n") == sale
   expect parse("café 0 1 棚 +5\n")
-    == Report { machine: "café", generation: 0, sequence: 1, slot: "棚", effect: :change(5) }
+    == Report { machine: "café", generation: 0, sequence: 1, effect: :change("棚", 5) }
 }
 
 test "a blank line holds no report" {
@@ -38,7 +32,7 @@ test "each malformed line gets its own reason" {
 test "a stocktake has the range and forms of a generation" {
   number = each("0", "-0", "+7", "007", "9223372036854775807")
   report = parse("m {number} 1 A ={number}\n") else panic("the line is blank")
-  expect report.effect == :stocktake(report.generation)
+  expect report.effect == :stocktake("A", report.generation)
 
   bad = each("", "-1", "+", "=1", "1.0", "1e3", "x", "9223372036854775808")
   expect parse("m 1 1 A ={bad}\n") fails :bad_stocktake
@@ -81,7 +75,8 @@ test "a name with an invisible character is rejected" {
 test "a name may have any visible ASCII, or another script's letters and accents" {
   for byte in u8('!')..=u8('~') { expect parse_name("{Char(byte)}") succeeds }
   name = each("cafe\u{301}", "вход", "مدخل", "द्वार", "로비", "🍫")
-  expect parse("{name} 1 42 {name} -12\n") == Report { ..sale, machine: name, slot: name }
+  expect parse("{name} 1 42 {name} -12\n")
+    == Report { ..sale, machine: name, effect: :change(name, -12) }
 }
 
 test "any numbers in range are read back" (
@@ -91,9 +86,9 @@ test "any numbers in range are read back" (
   quantity: Quantity,
 ) {
   expect parse("m {generation} {sequence} A {change}\n")
-    == Report { machine: "m", generation, sequence, slot: "A", effect: :change(change) }
+    == Report { machine: "m", generation, sequence, effect: :change("A", change) }
   expect parse("m {generation} {sequence} A ={quantity}\n")
-    == Report { machine: "m", generation, sequence, slot: "A", effect: :stocktake(quantity) }
+    == Report { machine: "m", generation, sequence, effect: :stocktake("A", quantity) }
 }
 
 test "no line makes the parser panic" (start: List<u8>) {

@@ -15,10 +15,9 @@ pub fn Sample.report(self) -> Report {
     machine: @machine.name,
     generation: @generation,
     sequence: @sequence,
-    slot: @slot.name,
     effect: match @effect {
-      :change(change) => :change(change)
-      :stocktake(quantity) => :stocktake(quantity)
+      :change(change) => :change(@slot.name, change)
+      :stocktake(quantity) => :stocktake(@slot.name, quantity)
     },
   }
 }
