@@ -10,6 +10,8 @@ pub type Machine {
   pub readonly slots: Map<Text, Slot> = Map(),
   // The latest report that a version without stocktakes saved. It kept no history up to there.
   pub readonly last_older: Position? = none,
+  // The last two emptyings. A new slot starts with them, since its reports may have been delayed.
+  pub readonly emptyings: Stocktakes = Stocktakes {},
 }
 
 pub Machine is Bytes {
@@ -74,7 +76,7 @@ pub spec fn Machine.has_seen(self, report: Report) -> Bool {
   has_arrived(report.position(), @trackers)
 }
 
-pub spec fn Machine.slot(self, slot: Text) -> Slot { @slots.get(slot) else Slot.new() }
+pub spec fn Machine.slot(self, slot: Text) -> Slot { @slots.get(slot) else Slot.new(@emptyings) }
 pub spec fn Inbox.machine(self, name: Text) -> Machine { @machines.get(name) else Machine {} }
 pub spec fn Inbox.slot(self, name: Text, slot: Text) -> Slot { @machine(name).slot(slot) }
 pub spec fn Inbox.stock(self, name: Text, slot: Text) -> Int { @slot(name, slot).stock() }
@@ -84,7 +86,7 @@ pub spec fn Inbox.has_seen(self, report: Report) -> Bool {
 }
 
 pub spec fn Inbox.is_too_early(self, report: Report) -> Bool {
-  report.effect is :stocktake(_, _)
+  report.effect is :stocktake(_, _) | :emptied
     and @machine(report.machine).last_older is some(older)
     and report.position() < older
 }
@@ -106,12 +108,14 @@ pub spec fn change_to(report: Report, name: Text, slot: Text, point: Position?) 
 
 // What `report` makes of a slot's stocktakes.
 spec fn stocktakes_with(kept: Stocktakes, report: Report, name: Text, slot: Text) -> Stocktakes {
-  :stocktake(counted, quantity) = report.effect else return kept
-  is_here = report.machine == name and counted == slot
-  if is_here {
-    kept.including(Stocktake { position: report.position(), quantity })
-  } else {
-    kept
+  if report.machine != name { return kept }
+  position = report.position()
+  match report.effect {
+    :stocktake(counted, quantity) if counted == slot => {
+      kept.including(Stocktake { position, quantity })
+    }
+    :emptied => kept.including(Stocktake { position, quantity: 0 })
+    else => kept
   }
 }
 
@@ -133,13 +137,19 @@ pub fn Inbox.is_new(self, report: Report) -> Bool {
   tracker.is_new(report.sequence)
 }
 
-// True of a stocktake whose later changes may be in a count that an older version saved.
+// True of a stocktake or an emptying whose later changes may be in an older version's count.
 pub fn Inbox.lacks_history_for(self, report: Report) -> Bool {
   claim result == @is_too_early(report)
 
   if report.effect is :change(_, _) { return false }
   machine = @machines.get(report.machine) else return false
   machine.last_older is some(older) and report.position() < older
+}
+
+fn Machine.empty(edit self, position: Position) {
+  emptying = Stocktake { position, quantity: 0 }
+  @emptyings = @emptyings.including(emptying)
+  for _, edit slot in @slots { slot.take_stock(emptying) }
 }
 
 pub fn Inbox.apply(edit self, report: Report) -> Verdict {
@@ -159,7 +169,8 @@ pub fn Inbox.apply(edit self, report: Report) -> Verdict {
       == ((result is :applied and is_same_report(other, report)) or (old self).has_seen(other))
   }
 
-  // A report that's applied changes its own slot and no other, and the rest change none.
+  // A report that's applied changes its own slot and no other, or all of its own machine's if it's
+  // an emptying. The rest change none.
   claim every name: Text, slot: Text {
     kept = (old self).slot(name, slot).stocktakes
     @slot(name, slot).stocktakes
@@ -192,13 +203,14 @@ pub fn Inbox.apply(edit self, report: Report) -> Verdict {
   position = report.position()
   match report.effect {
     :change(name, amount) => {
-      edit slot = machine.slots.get_or_insert(name, Slot.new())
+      edit slot = machine.slots.get_or_insert(name, Slot.new(machine.emptyings))
       slot.add(Subtotal { position, amount }, machine.trackers)
     }
     :stocktake(name, quantity) => {
-      edit slot = machine.slots.get_or_insert(name, Slot.new())
+      edit slot = machine.slots.get_or_insert(name, Slot.new(machine.emptyings))
       slot.take_stock(Stocktake { position, quantity })
     }
+    :emptied => machine.empty(position)
   }
 
   :applied
@@ -237,7 +249,7 @@ pub spec fn stocktakes_with_all(
 }
 
 // True if this is `start` after `batch` has arrived: it has seen the reports that it accepts and no
-// others, and each of them has changed its slot exactly once.
+// others, and each of them has changed its slots exactly once.
 pub spec fn Inbox.is_after(self, start: Inbox, batch: [Report]) -> Bool {
   applied = start.first_copies(batch)
   is_tracked = every report: Report { @has_seen(report) == start.will_have_seen(report, batch) }

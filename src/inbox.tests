@@ -38,6 +38,44 @@ test "an older snapshot's latest report is the watermark of its highest generati
   expect last_seen(inbox.machines["m"].trackers) == Position { generation: 3, sequence: 2 }
 }
 
+fn emptying(sequence: Sequence) -> Report {
+  Report { machine: "m", generation: 1, sequence, effect: :emptied }
+}
+
+test "an emptying keeps later changes, and leaves other machines alone" {
+  var inbox = Inbox.new()
+  _ = inbox.apply_all(
+    ["m 1 1 A 10", "m 1 2 B =4", "m 1 4 B 6", "n 1 1 A 8"].map(line => report(line))
+  )
+  expect inbox.apply_all([emptying(3), emptying(3), emptying(4)])
+    == [:applied, :duplicate, :duplicate]
+  expect inbox.count("m", "A") == 0 and inbox.machines["m"].slots["A"].off() == -10
+  expect inbox.count("m", "B") == 6 and inbox.machines["m"].slots["B"].off() == -4
+  expect inbox.count("n", "A") == 8
+}
+
+test "a slot that's first heard of after two emptyings gets both" {
+  var inbox = Inbox.new()
+  (first, second) = each((2, 4), (4, 2))
+  _ = inbox.apply_all([emptying(first), emptying(second)])
+  expect inbox.machines["m"].slots.is_empty()
+
+  _ = inbox.apply_all([report("m 1 1 A 1"), report("m 1 3 A 2"), report("m 1 5 A 4")])
+  inbox.condense()
+  expect inbox.count("m", "A") == 4 and inbox.machines["m"].slots["A"].off() == -2
+}
+
+test "only the last two emptyings keep changes apart" {
+  var inbox = Inbox.new()
+  for turn in 1..=100 {
+    _ = inbox.apply_all([emptying(2 * turn - 1), report("m 1 {2 * turn} A {turn}")])
+  }
+
+  inbox.condense()
+  expect inbox.machines["m"].slots["A"].subtotals.map(subtotal => subtotal.amount)
+    == [4851, 99, 100]
+}
+
 test "however reports are repeated and shuffled, each counts once" (
   samples: List<Sample>,
   seed: u32,

@@ -11,7 +11,8 @@ pub data Position { generation: Generation, sequence: Sequence }
 pub Position is Ordered
 
 // A change is positive for a refill and negative for a sale. A stocktake is what the slot held.
-pub type Effect = change(slot: Text, Int) | stocktake(slot: Text, Quantity)
+// An emptying is a stocktake of 0 for every slot of the machine.
+pub type Effect = change(slot: Text, Int) | stocktake(slot: Text, Quantity) | emptied
 
 // The machine, generation and sequence number identify a report.
 pub data Report { machine: Text, generation: Generation, sequence: Sequence, effect: Effect }
@@ -72,6 +73,7 @@ pub fn Report.position(self) -> Position {
 spec fn Report.names(self) -> [Text] {
   match @effect {
     :change(slot, _) | :stocktake(slot, _) => [@machine, slot]
+    :emptied => [@machine]
   }
 }
 

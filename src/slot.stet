@@ -29,7 +29,7 @@ pub type Slot {
 
 pub Slot is Bytes
 
-pub fn Slot.new() -> Slot { Slot {} }
+pub fn Slot.new(stocktakes: Stocktakes) -> Slot { Slot { stocktakes } }
 pub fn Slot.of(subtotal: Subtotal) -> Slot { Slot { subtotals: [subtotal] } }
 
 // With no point, every position is later.

@@ -1,7 +1,7 @@
 import ./samples { Sample }
 
 // One slot, with the trackers that its machine would keep.
-type Fixture { slot: Slot = Slot.new(), trackers: Trackers = Map() }
+type Fixture { slot: Slot = Slot.new(Stocktakes {}), trackers: Trackers = Map() }
 
 // Returns false if the number has arrived before.
 fn Fixture.admit(edit self, position: Position) -> Bool {
