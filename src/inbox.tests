@@ -90,9 +90,9 @@ test "however reports are repeated and shuffled, each counts once" (
   var inbox = Inbox.new()
   expect inbox.apply_all(arrived).count(verdict => verdict is :applied) == sent.size
   for original in sent {
-    in_slot =
-      sent.filter(other => other.machine == original.machine and other.slot == original.slot)
-    expect inbox.count(original.machine.name, original.slot.name) == model.count(in_slot)
+    in_slot = model.in_slot(sent, original.machine.name, original.slot.name)
+    expected: i128? = if in_slot.is_empty() { none } else { model.count(in_slot) }
+    expect inbox.count(original.machine.name, original.slot.name) == expected
     expect not inbox.is_new(original.report())
   }
 }

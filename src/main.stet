@@ -10,7 +10,8 @@ import ./views
 
 // Applies vending machines' refill and sale reports to stock counts, each exactly once.
 type Command =
-  // apply lines of MACHINE GENERATION SEQUENCE SLOT CHANGE, where a CHANGE of =N is a stocktake
+  // apply lines of MACHINE GENERATION SEQUENCE SLOT CHANGE, where a CHANGE of =N is a stocktake,
+  // or of MACHINE GENERATION SEQUENCE emptied
   | feed(store: cli.File, file: cli.File?, FeedOptions)
   // print each slot's stock
   | counts(store: cli.File, machine: Text?)

@@ -326,6 +326,121 @@ test "the largest stocktakes are kept and printed whole" with scenarios {
   })
 }
 
+test "an emptying takes stock of a whole machine, even if it comes late" with scenarios {
+  with_store(() => {
+    first = run_command("feed s --compact-after 0", input: """
+      lobby 1 1 A3 +10
+      lobby 1 2 B1 +4
+      lobby 1 4 A3 -1
+      dock 1 1 A3 +8
+      dock 1 2 C2 =6
+      dock 1 4 A3 +5
+      dock 2 1 C2 =3
+      dock 2 3 D4 +2
+      lobby 1 5 emptied
+      lobby 1 6 B1 +6
+      lobby 1 5 emptied
+
+      """)
+    expect first.exit_code == 0 and first.stdout == """
+      lobby 1 1 applied
+      lobby 1 2 applied
+      lobby 1 4 applied
+      dock 1 1 applied
+      dock 1 2 applied
+      dock 1 4 applied
+      dock 2 1 applied
+      dock 2 3 applied
+      lobby 1 5 applied
+      lobby 1 6 applied
+      lobby 1 5 duplicate
+
+      """
+
+    expect run_command("audit s") == printed("""
+      dock A3 13 uncounted missing 2
+      dock C2 3 counted 2 1 off -3 missing 1
+      dock D4 2 uncounted missing 2
+      lobby A3 0 counted 1 5 off -9 missing 0
+      lobby B1 6 counted 1 5 off -4 missing 0
+
+      """)
+
+    second = run_command("feed s", input: """
+      lobby 1 3 A3 -2
+      lobby 1 6 emptied
+      lobby 1 5 A3 +7
+      dock 1 3 Emptied
+      dock 1 3 A3
+      dock 1 0 emptied
+      dock 1 3 emptied
+      hall 4 3 emptied
+      yard 1 1 A1 +2
+      yard 1 2 emptied +3
+
+      """)
+    expect second.exit_code == 1 and second.stdout == """
+      lobby 1 3 applied
+      lobby 1 6 duplicate
+      lobby 1 5 duplicate
+      line 4 rejected: expected MACHINE GENERATION SEQUENCE SLOT CHANGE
+      line 5 rejected: expected MACHINE GENERATION SEQUENCE SLOT CHANGE
+      line 6 rejected: the sequence number must be a whole number from 1 to 2^63 - 1
+      dock 1 3 applied
+      hall 4 3 applied
+      yard 1 1 applied
+      yard 1 2 applied
+
+      """
+
+    expect run_command("counts s") == printed("""
+      dock A3 5
+      dock C2 3
+      dock D4 2
+      lobby A3 0
+      lobby B1 6
+      yard A1 2
+      yard emptied 3
+
+      """)
+
+    expect run_command("audit s") == printed("""
+      dock A3 5 counted 1 3 off -8 missing 1
+      dock C2 3 counted 2 1 off 3 missing 1
+      dock D4 2 counted 1 3 off 0 missing 1
+      lobby A3 0 counted 1 5 off -7 missing 0
+      lobby B1 6 counted 1 5 off -4 missing 0
+      yard A1 2 uncounted missing 0
+      yard emptied 3 uncounted missing 0
+
+      """)
+
+    expect run_command("gaps s") == printed("""
+      dock 1 watermark 4 missing none
+      dock 2 watermark 3 missing 2
+      hall 4 watermark 3 missing 1-2
+      lobby 1 watermark 6 missing none
+      yard 1 watermark 2 missing none
+
+      """)
+
+    expect run_command("counts s hall") == printed("")
+  })
+}
+
+test "an emptying lists no slot, but reaches one whose report comes after it" with scenarios {
+  command = each("feed s", "feed s --compact-after 0")
+  with_store(() => {
+    expect run_command(command, input: "m 1 2 emptied\n") == printed("m 1 2 applied\n")
+    expect run_command("gaps s m") == printed("m 1 watermark 2 missing 1\n")
+    expect run_command("counts s m") == printed("") and run_command("audit s m") == printed("")
+
+    _ = run_command(command, input: "m 1 1 A 5\nm 1 3 B 2\n")
+    expect run_command("audit s")
+      == printed("m A 0 counted 1 2 off -5 missing 0\nm B 2 counted 1 2 off 0 missing 0\n")
+  })
+}
+
 test "every command agrees with a simple model" (runs: [List<Sample>; 3], compacts: Bool)
     with scenarios {
   command = if compacts { "feed s --compact-after 0" } else { "feed s" }
@@ -459,6 +574,23 @@ test "an older store takes a stocktake that's late, but later than all that it h
   })
 }
 
+test "an emptying is rejected wherever a stocktake would be too early" with scenarios {
+  with_older_store(() => {
+    before = views_of_store.map(view => run_command(view))
+    early =
+      run_command("feed s", input: "lobby 2 2 emptied\nporch 0 9 emptied\nlobby 1 4 emptied\n")
+    expect early.exit_code == 1
+    expect early.stdout == "line 1 {too_early}\nline 2 {too_early}\nlobby 1 4 duplicate\n"
+    expect views_of_store.map(view => run_command(view)) == before
+
+    expect run_command("feed s", input: "lobby 2 4 emptied\nlobby 2 2 A3 -1\n")
+      == printed("lobby 2 4 applied\nlobby 2 2 applied\n")
+    expect run_command("audit s lobby") == printed(
+      "lobby A3 0 counted 2 4 off -5 missing 0\nlobby B1 0 counted 2 4 off 2 missing 0\n"
+    )
+  })
+}
+
 // The last build without emptyings wrote this log. It has a snapshot of lobby's 1 A3 +10, 2 B1 +4,
 // 4 A3 -1 and 5 A3 =7, and then a record of its 7 B1 -1 and 8 C1 =3, and of porch's 1 A +5.
 const stocktake_log_hex =
@@ -480,6 +612,20 @@ test "a store from before emptyings opens with the same views" with scenarios {
       lobby B1 3 uncounted missing 2
       lobby C1 3 counted 1 8 off 3 missing 0
       porch A 5 uncounted missing 0
+
+      """)
+  })
+}
+
+test "a store from before emptyings takes them in its gaps" with scenarios {
+  command = each("feed s", "feed s --compact-after 0")
+  input = "lobby 1 6 emptied\nlobby 1 3 emptied\n" + reports_of_turn(0)
+  with_log(stocktake_log_hex, () => {
+    expect run_command(command, input).exit_code == 0
+    expect run_command("audit s lobby") == printed("""
+      lobby A3 0 counted 1 6 off -7 missing 0
+      lobby B1 -1 counted 1 6 off 0 missing 0
+      lobby C1 3 counted 1 8 off 3 missing 0
 
       """)
   })

@@ -3,13 +3,14 @@
 import ./samples { Sample }
 
 pub fn input(samples: [Sample]) -> Text {
-  samples.map(sample => "{id(sample)} {sample.slot.name} {fifth_field(sample)}\n").join("")
+  samples.map(sample => "{id(sample)} {last_fields(sample)}\n").join("")
 }
 
-fn fifth_field(sample: Sample) -> Text {
+fn last_fields(sample: Sample) -> Text {
   match sample.effect {
-    :change(change) => "{change}"
-    :stocktake(quantity) => "={quantity}"
+    :change(change) => "{sample.slot.name} {change}"
+    :stocktake(quantity) => "{sample.slot.name} ={quantity}"
+    :emptied => "emptied"
   }
 }
 
@@ -59,6 +60,15 @@ pub fn feed_lines(edit accepted: List<Sample>, lines: [Line]) -> Text {
 
 fn place(sample: Sample) -> (Int, Int) { (sample.generation, sample.sequence) }
 
+// A slot's own reports and its machine's emptyings, or nothing if it has no report of its own.
+pub fn in_slot(accepted: [Sample], machine: Str, slot: Str) -> List<Sample> {
+  here = accepted.filter(sample => {
+    sample.machine.name == machine and (sample.effect is :emptied or sample.slot.name == slot)
+  })
+
+  if here.all(sample => sample.effect is :emptied) { [] } else { here }
+}
+
 // Plays one slot's reports in the order in which they happened.
 pub fn count(here: [Sample]) -> Int {
   var held = 0
@@ -66,6 +76,7 @@ pub fn count(here: [Sample]) -> Int {
     match sample.effect {
       :change(change) => held += change
       :stocktake(quantity) => held = quantity
+      :emptied => held = 0
     }
   }
 
@@ -76,7 +87,7 @@ pub fn counts(accepted: [Sample]) -> Text {
   var lines = ""
   for machine in ["a", "b"] {
     for slot in ["a", "b"] {
-      here = accepted.filter(sample => sample.machine.name == machine and sample.slot.name == slot)
+      here = in_slot(accepted, machine, slot)
       if here.is_empty() { continue }
       lines.add("{machine} {slot} {count(here)}\n")
     }
@@ -90,12 +101,12 @@ pub fn audit(accepted: [Sample]) -> Text {
   for machine in ["a", "b"] {
     sent = accepted.filter(sample => sample.machine.name == machine)
     for slot in ["a", "b"] {
-      here = sent.filter(sample => sample.slot.name == slot).sorted_by(place)
+      here = in_slot(accepted, machine, slot).sorted_by(place)
       if here.is_empty() { continue }
       var stocktake = "uncounted", counted_at = (-1, 0)
       for at, sample in here {
-        :stocktake(quantity) = sample.effect else continue
-        off = Int(quantity) - count(here[..at])
+        if sample.effect is :change(_) { continue }
+        off = count([sample]) - count(here[..at])
         stocktake = "counted {sample.generation} {sample.sequence} off {off}"
         counted_at = place(sample)
       }

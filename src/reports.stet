@@ -112,7 +112,8 @@ fn parse_name(word: Str) -> Text {
   word
 }
 
-// Reads a line with its newline, such as "lobby 1 42 A3 -1\n". Returns none if it's blank.
+// Reads a line with its newline, such as "lobby 1 42 A3 -1\n" or "lobby 1 43 emptied\n". Returns
+// none if it's blank.
 pub fn parse(line: [u8]) -> Report? {
   // If "-12" were cut to "-1" and applied, the whole report would later pass for a duplicate.
   claim if succeeds and result is not none { line.last() == '\n' }
@@ -133,15 +134,16 @@ pub fn parse(line: [u8]) -> Report? {
   if fields.find_in(other_whitespace) is not none { fail Problem.bad_separator }
 
   // Count first, since a list of a huge line's words would take many times the line's memory.
-  if text.words().count() != 5 { fail Problem.field_count }
-  [machine, generation, sequence, slot, effect] =
-    text.words().list() else panic("five were counted")
+  if text.words().count() is not 4 | 5 { fail Problem.field_count }
+  words = text.words().list()
+  [machine, generation, sequence, fourth, ..] = words else panic("four or five were counted")
+  if words.size == 4 and fourth != "emptied" { fail Problem.field_count }
   Report {
     machine: parse_name(machine),
     generation: Generation.of(parse_number(generation, :bad_generation))
       else fail Problem.bad_generation,
     sequence: Sequence.of(parse_number(sequence, :bad_sequence)) else fail Problem.bad_sequence,
-    effect: parse_effect(parse_name(slot), effect),
+    effect: if words.size == 4 { :emptied } else { parse_effect(parse_name(fourth), words[4]) },
   }
 }
 

@@ -38,6 +38,27 @@ test "a stocktake has the range and forms of a generation" {
   expect parse("m 1 1 A ={bad}\n") fails :bad_stocktake
 }
 
+test "four fields are an emptying only if the last is exactly `emptied`" {
+  expect parse(each("lobby 1 42 emptied\n", "\u{feff} lobby\t01 +42  emptied \r\n"))
+    == Report { ..sale, effect: :emptied }
+  word = each("Emptied", "emptie", "emptied.", "emptied\u{200b}", "=0")
+  expect parse("m 1 {each("1", "0")} {word}\n") fails :field_count
+}
+
+test "a bad emptying gets the same reason as any report" {
+  expect parse("m 1 1 emptied") fails :unfinished
+  expect parse(each("m 1 emptied\n", "m 1 1 emptied 1 1\n")) fails :field_count
+  expect parse("m\u{200b} x 0 emptied\n") fails :bad_name
+  expect parse("m -1 0 emptied\n") fails :bad_generation
+  expect parse("m 1 0 emptied\n") fails :bad_sequence
+}
+
+test "in five fields, `emptied` is an ordinary word" {
+  expect parse("lobby 1 42 emptied 3\n") == Report { ..sale, effect: :change("emptied", 3) }
+  expect parse("lobby 1 42 emptied =3\n") == Report { ..sale, effect: :stocktake("emptied", 3) }
+  expect parse("lobby 1 42 A3 emptied\n") fails :bad_change
+}
+
 test "a form feed or a stray carriage return is rejected wherever it is" {
   char = each('\u{c}', '\r')
   line = "lobby 1 42 A3 -12"

@@ -58,6 +58,10 @@ test "the changes after any missing number still add up" (steps: List<(Sample, B
         accepted.push((position, 0))
         fixture.take_stock(position, quantity)
       }
+      :emptied => {
+        accepted.push((position, 0))
+        fixture.take_stock(position, 0)
+      }
     }
 
     if condenses { fixture.slot.condense(fixture.trackers) }
