@@ -756,7 +756,7 @@ test "a power cut can take the mark, but not the record before it" with scenario
 const first_reports = "m 1 1 A 1\nm 1 4 A 2\n"
 
 const later_reports = "m 2 1 A 4\nm 1 2 A 8\nm 1 4 A 2\nn 1 3 B 16\nn 1 7 B 32\nn 2 2 B 64\n"
-  + "m 1 6 C 256\nm 1 8 C 512\nm 1 7 C =1024\n"
+  + "m 1 6 C 256\nm 1 8 C 512\nm 1 7 C =1024\no 1 3 A 2048\no 1 2 emptied\no 1 1 B 4096\n"
 
 const views_of_store: List<Text> = ["counts s", "gaps s", "audit s"]
 
@@ -852,6 +852,38 @@ test "whatever fails, what was acknowledged is kept, and the counts match the ga
     expect run_command("counts s") == printed(model.counts(sent))
     expect run_command("gaps s") == printed(model.gaps(sent))
     expect run_command("audit s") == printed(model.audit(sent))
+  })
+}
+
+test "whatever fails, an emptying reaches every slot or none, and is kept if it was acknowledged"
+    with scenarios {
+  command = each("feed s", "feed s --compact-after 0")
+  input = "lobby 1 9 emptied\n" + reports_of_turn(0)  // This is enough to compact the log.
+  emptied = printed("""
+    lobby A3 0 counted 1 9 off -7 missing 0
+    lobby B1 0 counted 1 9 off -3 missing 0
+    lobby C1 0 counted 1 9 off -3 missing 0
+
+    """)
+
+  with_log(stocktake_log_hex, () => {
+    power_loss()
+    before = run_command("audit s lobby")
+    answers = simulate(() => run_command(command, input)).stdout
+    seen = run_command("audit s lobby")
+    expect seen == emptied or (answers == "" and seen == before)
+
+    expect run_command("feed s").exit_code == 0
+    power_loss()
+    recovered = run_command("audit s lobby")
+    expect recovered == emptied or (answers == "" and recovered == before)
+
+    // Its number is used exactly if it was kept, and it still reaches a slot that's new.
+    verdict = if recovered == emptied { "duplicate" } else { "applied" }
+    expect run_command("feed s", input: "lobby 1 9 emptied\nlobby 1 3 D1 5\n")
+      == printed("lobby 1 9 {verdict}\nlobby 1 3 applied\n")
+    expect run_command("audit s lobby")
+      == printed(emptied.stdout + "lobby D1 0 counted 1 9 off -5 missing 0\n")
   })
 }
 

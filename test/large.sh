@@ -48,6 +48,19 @@ m S1 5 counted 1 3 off 5 missing 199999'
 awk 'BEGIN { for (n = 1; n <= 200000; n++) print "m 1", 3 * n - 2, "A =9" }' | "$PROGRAM" feed counted > answers
 same "$("$PROGRAM" audit counted | head -n 1)" 'm A 10 counted 1 599998 off -1 missing 0'
 
+# One line empties all of those slots.
+same "$(echo 'm 1 600001 emptied' | "$PROGRAM" feed counted)" 'm 1 600001 applied'
+same "$("$PROGRAM" audit counted | grep -c ' 0 counted 1 600001 ')" 200001
+
+# The files stay small after a million emptyings of 40 slots, each of which comes late.
+awk 'BEGIN {
+  for (n = 1; n <= 1000000; n++) { print "m 1", 2 * n, "S" n % 40, 3; print "m 1", 2 * n - 1, "emptied" }
+}' | "$PROGRAM" feed moved > answers
+same "$("$PROGRAM" audit moved | grep -v ' 0 counted 1 1999999 off 0 ')" 'm S0 3 counted 1 1999999 off 0 missing 0
+m S39 0 counted 1 1999999 off -3 missing 0'
+size=$(cat moved/* | wc -c)
+[ "$size" -lt 6000000 ] || { echo "the store takes $size bytes"; exit 1; }
+
 # A long feed names each bad line, and still exits with 1 many batches after the last of them.
 awk 'BEGIN { for (n = 1; n <= 300000; n++) print "m 1", n, (n == 2 || n == 200000 ? "A" : "A 1") }' > mixed
 code=0
