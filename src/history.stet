@@ -4,9 +4,15 @@ import ./inbox { Inbox, change_to, stocktakes_with_all }
 import ./reports { Position, Report }
 import ./slot { Stocktake, Stocktakes, is_later }
 
+// An emptying is a stocktake of 0 for every slot of its machine.
 spec fn stocktake_in(report: Report, name: Text, slot: Text) -> Stocktake? {
+  if report.machine != name { return none }
+  if report.effect is :emptied {
+    return Stocktake { position: report.position(), quantity: 0 }
+  }
+
   :stocktake(counted, quantity) = report.effect else return none
-  if report.machine != name or counted != slot { return none }
+  if counted != slot { return none }
   Stocktake { position: report.position(), quantity }
 }
 

@@ -119,6 +119,13 @@ spec fn stocktakes_with(kept: Stocktakes, report: Report, name: Text, slot: Text
   }
 }
 
+spec fn names_slot(report: Report, name: Text, slot: Text) -> Bool {
+  match report.effect {
+    :change(named, _) | :stocktake(named, _) => report.machine == name and named == slot
+    :emptied => false
+  }
+}
+
 pub fn Inbox.new() -> Inbox {
   claim every report: Report {
     not result.has_seen(report) and not result.is_too_early(report)
@@ -147,6 +154,13 @@ pub fn Inbox.lacks_history_for(self, report: Report) -> Bool {
 }
 
 fn Machine.empty(edit self, position: Position) {
+  claim every slot: Text {
+    before = (old self).slot(slot)
+    @slots.has(slot) == (old @slots).has(slot)
+      and @slot(slot).subtotals == before.subtotals
+      and @slot(slot).stocktakes == before.stocktakes.including(Stocktake { position, quantity: 0 })
+  }
+
   emptying = Stocktake { position, quantity: 0 }
   @emptyings = @emptyings.including(emptying)
   for _, edit slot in @slots { slot.take_stock(emptying) }
@@ -193,6 +207,22 @@ pub fn Inbox.apply(edit self, report: Report) -> Verdict {
         == (old self).stock(name, slot)
           + (if result is :applied { change_to(report, name, slot, counted_at) } else { 0 })
     }
+  }
+
+  // Only a report that names a slot can list it, so an emptying lists none. No slot is dropped.
+  claim every name: Text, slot: Text {
+    @machine(name).slots.has(slot)
+      == ((old self).machine(name).slots.has(slot)
+        or (result is :applied and names_slot(report, name, slot)))
+  }
+
+  // No other machine changes at all, and a repeat changes no slot, present or to come.
+  claim every name: Text {
+    if name != report.machine { identical(@machine(name), (old self).machine(name)) }
+  }
+
+  claim if result is :duplicate {
+    every name: Text, slot: Text { identical(@slot(name, slot), (old self).slot(name, slot)) }
   }
 
   if @lacks_history_for(report) and @is_new(report) { return :too_early }
@@ -339,6 +369,7 @@ pub fn Inbox.mark_as_older(edit self, batch: [Report]) {
   claim every name: Text {
     identical(@machine(name).trackers, (old self).machine(name).trackers)
       and identical(@machine(name).slots, (old self).machine(name).slots)
+      and @machine(name).emptyings == (old self).machine(name).emptyings
   }
 
   claim @has_marked(old self, batch)
