@@ -46,12 +46,28 @@ count that the earlier reports give, so it shows theft, and a straggler can chan
 how many numbers in the machine's gaps are later than the stocktake, or all of them if the slot is
 uncounted. Any of those may be for this slot.
 
+## Emptying a machine
+`MACHINE GENERATION SEQUENCE emptied` says that everything was taken out. It's one report, with one
+number and one answer, and acts as a stocktake of `=0` for each of the machine's slots. So `off`
+shows what should have come back to the depot.
+
+    $ printf 'lobby 2 4 emptied\nlobby 2 5 B1 +6\n' | ./refill-inbox feed data
+    lobby 2 4 applied
+    lobby 2 5 applied
+    $ ./refill-inbox audit data
+    lobby A3 0 counted 2 4 off -5 missing 0
+    lobby B1 6 counted 2 4 off -4 missing 0
+
+It lists no slot of its own. It does reach a slot whose first report arrives after it, so the order
+of arrival makes no difference. In a line of five fields, `emptied` is an ordinary slot name.
+
 ## Limits
 - **A store from a version without stocktakes** opens with the same counts and gaps, but its history
-  may be gone. So if that version saved a later report from the same machine, a stocktake that isn't
-  a duplicate is rejected with "it's earlier than a report that an older version saved", and its
-  number stays unused. Once this version has saved a report or compacted, the older one refuses the
-  store.
+  may be gone. So if that version saved a later report from the same machine, a stocktake or an
+  emptying that isn't a duplicate is rejected with "it's earlier than a report that an older version
+  saved", and its number stays unused.
+- **There's no going back.** Once this version has saved a report or compacted, any earlier one may
+  refuse the store.
 - **Names aren't normalized.** Two encodings of `café` are two machines, so a report that's sent
   again in the other encoding counts again.
 - **A cut line that still reads as a report goes unnoticed.** If `-12` loses its `2` and a newline
@@ -66,7 +82,11 @@ A store is a folder with a checksummed write-ahead log, kept by Stet's `server/w
 `inbox.1`. Each batch of new reports is one record and one sync. The log is compacted into a
 snapshot of each machine once it has grown by 4 MiB (`feed --compact-after BYTES`), or by the size
 of the snapshots if that's more. A snapshot has each slot's last two stocktakes, and a subtotal of
-its changes for each unbroken run of numbers, split at those two (src/slot.stet).
+its changes for each unbroken run of numbers, split at those two (src/slot.stet). It also has the
+machine's last two emptyings, for slots that are yet to be heard of.
+
+An emptying takes time for each of its machine's slots, both when it's fed and when it's replayed.
+20,000 emptyings of a machine with 20,000 slots took 2 seconds.
 
 Each command loads the whole state into memory. A year of 500 machines (8.5 million reports, 40
 slots each, 0.2% lost) took 14 seconds, 55 MB of memory and 13 MB of disk. That's about 1.5 times as
@@ -78,16 +98,19 @@ Each proof is about steps that run to their end. They take the log's word that a
 confirms is on disk.
 
 - **Exactly once.** The store calls a report a duplicate exactly when one with its machine,
-  generation and number has been applied before. A new one is applied unless it's a stocktake that's
-  too early for an older store. One that's applied changes no other slot, and the rest change no
-  count or gap.
+  generation and number has been applied before. A new one is applied unless it's a stocktake or an
+  emptying that's too early for an older store. A change or a stocktake that's applied changes no
+  other slot, and a report that isn't applied changes no count or gap.
+- **Emptyings.** One that's applied is a stocktake of 0 for every slot of its machine, even one
+  that's heard of later, and counts as one below. It lists no slot, drops none and changes no other
+  machine. A repeat changes no slot or gap.
 - **Counts.** In a store that began empty, after any batches and compactions, a slot's count is its
   latest stocktake plus each applied change that's later than that, once. `off` is that stocktake
   less the count that the earlier reports give. Neither depends on the order in which those reports
   were applied (src/history.stet).
 - **Older stores.** Upgrading a decoded snapshot keeps its counts and gaps. The limit on a machine's
-  stocktakes is the latest report in its older snapshot and records, and no new batch or compaction
-  moves it.
+  stocktakes and emptyings is the latest report in the snapshot and records of a version without
+  stocktakes, and no new batch or compaction moves it.
 - **Gaps.** The watermark is the highest number seen, and the gaps are exactly the numbers missing
   below it. Turning them into a snapshot's list of gaps and back loses nothing.
 - **Saving.** The store only gives a verdict on a report that it already had, that's too early, or
@@ -114,12 +137,13 @@ confirms is on disk.
 ## What's only tested
 - Recovery as a whole: that records decode to what was written, that opening replays each one once,
   that each snapshot reaches the log, and that compaction swaps the files safely. So it's tested,
-  and not proved, that after a crash an acknowledged report is kept and the counts, gaps and audit
-  agree. The tests simulate a kill, a power cut and a failing disk at each file operation, even in an
-  older store's first feed. They recover on a full disk, run commands at the same time, and kill the
-  built program at random moments.
+  and not proved, that after a crash an acknowledged report is kept, an emptying has reached all of
+  its slots or none, and the counts, gaps and audit agree. The tests simulate a kill, a power cut and
+  a failing disk at each file operation, even in an older store's first feed. They recover on a full
+  disk, run commands at the same time, and kill the built program at random moments.
 - The audit's `missing`, and which slots are listed. Both are compared with a model.
-- That an older version's real log still opens with the same counts, and its `off` afterwards.
+- That real logs from before stocktakes and from before emptyings still open with the same views, and
+  their `off` afterwards.
 - That an unbroken run takes no more room as it grows, that the log stays small however feeds end,
   and that a view retries a busy store and then gives up.
 - What happens to a damaged log, as NOTES.md describes it. The tests flip a bit in each byte of a
@@ -128,7 +152,7 @@ confirms is on disk.
   rejected lines, and the text of `counts`, `gaps` and `audit`. Most of these are compared with a
   model.
 - Reading a line's fields: that a valid line is accepted, what separates the fields, what's a
-  stocktake, and which characters are on the list of invisible ones.
+  stocktake or an emptying, and which characters are on the list of invisible ones.
 
 ## What's checked at run time
 That a count, `off` and `missing` fit in 128 bits, which would take some 2^64 reports to break. A
