@@ -94,45 +94,47 @@ long as before stocktakes, which slow/year.sh measures. Five million shuffled re
 machines, with 40 slots each, took 20 seconds, 780 MB of memory and 100 MB of disk.
 
 ## What's proved
-Each proof is about steps that run to their end. They take the log's word that a record which it
-confirms is on disk.
+The proofs are about the store in memory, and steps that run to their end. They take the log's word
+that a record which it has confirmed is on disk, and stays there. Getting the same store back after
+a restart or a crash is only tested, and so is the text that's read and printed.
 
-- **Exactly once.** The store calls a report a duplicate exactly when one with its machine,
-  generation and number has been applied before. A new one is applied unless it's a stocktake or an
-  emptying that's too early for an older store. A change or a stocktake that's applied changes no
-  other slot, and a report that isn't applied changes no count or gap.
-- **Emptyings.** One that's applied is a stocktake of 0 for every slot of its machine, even one
-  that's heard of later, and counts as one below. It lists no slot, drops none and changes no other
-  machine. A repeat changes no slot or gap.
-- **Counts.** In a store that began empty, after any batches and compactions, a slot's count is its
-  latest stocktake plus each applied change that's later than that, once. `off` is that stocktake
-  less the count that the earlier reports give. Neither depends on the order in which those reports
-  were applied (src/history.stet).
-- **Older stores.** Upgrading a decoded snapshot keeps its counts and gaps. The limit on a machine's
-  stocktakes and emptyings is the latest report in the snapshot and records of a version without
-  stocktakes, and no new batch or compaction moves it.
+- **Exactly once.** The store calls a report a duplicate exactly when it has already applied one with
+  that machine, generation and number. It applies every other, except a stocktake or an emptying
+  that's too early for an older store (see Limits). A change or a stocktake changes no other slot,
+  and a report that isn't applied changes no count or gap.
+- **Counts.** A slot's count is its latest stocktake plus each applied change that's later than that,
+  once. `off` is that stocktake less the count that the earlier reports give. Neither depends on the
+  order in which the reports were applied, or on compaction. This is proved for a store that no
+  version without stocktakes has fed (src/history.stet).
+- **Emptyings.** Applying one is a stocktake of 0 for every slot of its machine, even a slot that's
+  first heard of later. That step adds no slot, drops none and changes no other machine. A repeat
+  changes no slot or gap.
 - **Gaps.** The watermark is the highest number seen, and the gaps are exactly the numbers missing
   below it. Turning them into a snapshot's list of gaps and back loses nothing.
-- **Saving.** The store only gives a verdict on a report that it already had, that's too early, or
-  that's in a record which the log has confirmed, and only once the log has said that it needs no
-  repair. A batch makes one record at most, which holds just the reports that the store didn't have
-  and that aren't too early. A batch fails only if the log does, and then the state in memory doesn't
-  change.
-- **Replaying.** Once it's decoded, a record of reports adds the same counts and tracking as its
-  batch did. A snapshot puts back its own machine, and leaves the others alone. A record that can't
-  be decoded, or a snapshot of a machine that's already there, is refused and changes nothing.
-- **Compacting.** A feed asks the log to compact, if that's due, before it first reads, and
-  between each batch and the next read. Each compaction encodes one snapshot of each machine. It
-  keeps every machine, slot, count and gap, and every sum that a later stocktake could need.
-- **Feeding.** The store gets every report that was parsed and no others. A batch's answers are
-  printed only after its verdicts, and it fails if they can't be. The count of lines carries on from
-  batch to batch. A feed that finishes has read its input to the end, which for a file is where it
-  ended when the feed began. Its result is 1 if a line was rejected, or else 0. A failure that
-  reaches `main` exits with 2.
+- **Saving.** The store only calls a report applied once the log has confirmed a record that holds
+  it. It gives no answer while the log needs repair. A batch makes one record at most, which leaves
+  out the reports that the store already had or that are too early. A batch fails only if the log
+  does, and then nothing changes in memory.
+- **Replaying.** Once it's decoded, a record changes the counts and gaps just as its batch did. A
+  snapshot puts back its own machine, and leaves the others alone. A record that can't be decoded,
+  or a snapshot of a machine that's already there, is refused and changes nothing.
+- **Compacting.** A feed asks the log to compact, if that's due, before it waits for input. That
+  encodes one snapshot of each machine. It keeps every machine, slot, count and gap, and all that a
+  late stocktake could need.
+- **Older stores.** A snapshot from before stocktakes keeps its counts and gaps when it's upgraded.
+  "Too early" means earlier than the latest report that such a version saved for the machine, and
+  no new report or compaction moves that limit. Converting an older log's reports is only tested,
+  and so are the count and `off` that a new stocktake or emptying gives in such a store.
+- **Feeding.** The store gets every report that was parsed and no others, and answers are printed
+  only after it has dealt with them. A feed fails if it can't print them, and one that finishes has
+  read its input to the end. That the reports reach the store in the order of their lines, so that
+  the first copy counts, is only tested.
+- **Exit codes.** A feed that finishes works out 1 if a line was rejected, or else 0. That the
+  program exits with that number is only tested. A command that fails with an error exits with 2.
 - **Parsing.** A line without its newline is never read as a report. No report's name has a
   character that the parser's list calls invisible.
-- **Files.** Only opening the store, receiving a batch and compacting can change a file. Only `feed`
-  opens it, so `counts`, `gaps` and `audit` never change one.
+- **Files.** `counts`, `gaps` and `audit` never change a file. `feed` only does so to open the store,
+  save a batch or compact.
 
 ## What's only tested
 - Recovery as a whole: that records decode to what was written, that opening replays each one once,
@@ -151,8 +153,9 @@ confirms is on disk.
 - Cutting the input into lines, matching each answer and line number to its line, the total of
   rejected lines, and the text of `counts`, `gaps` and `audit`. Most of these are compared with a
   model.
-- Reading a line's fields: that a valid line is accepted, what separates the fields, what's a
-  stocktake or an emptying, and which characters are on the list of invisible ones.
+- Reading a line's fields: that a valid line is accepted with the names and numbers that it gives,
+  what separates the fields, what's a stocktake or an emptying, and which characters are on the list
+  of invisible ones.
 
 ## What's checked at run time
 That a count, `off` and `missing` fit in 128 bits, which would take some 2^64 reports to break. A
