@@ -36,6 +36,8 @@ hears of the slot before or after it.
     length of an unbroken run of reports.
 11. An emptying lists no slot of its own and changes no other machine. A repeat of it changes nothing.
 12. Whenever the process is killed, an emptying has reached all of its machine's slots or none.
+13. A feed never applies a report that wasn't a whole line of its input, whatever is written over that
+    file once the feed has begun.
 
 ## Other rules
 - Rule 9 holds for good, whichever slot the later report was for, and whether or not the older
@@ -46,7 +48,8 @@ hears of the slot before or after it.
   feed as it did before there were stocktakes.
 - A report's line has to end with a newline, even the last one, or it may have been cut short.
 - A file is read as far as it went when the feed began, and lines that are added later are left for
-  the next feed. If a read finds that it has shrunk, the feed exits with 2.
+  the next feed. If a part that's still to be fed is cut or written over, the feed stops before that
+  part, says that the input changed, and exits with 2. That goes for a file on standard input too.
 - Spaces or tabs separate the fields. Blank lines, CR LF and a byte-order mark are accepted. A line
   with a form feed or any other CR is rejected, even if it has nothing else.
 - A name is any UTF-8 word with no control characters, spaces or invisible characters. Those are

@@ -72,6 +72,15 @@ of arrival makes no difference. In a line of five fields, `emptied` is an ordina
   again in the other encoding counts again.
 - **A cut line that still reads as a report goes unnoticed.** If `-12` loses its `2` and a newline
   follows, -1 is applied, and the real report is then a duplicate. The same goes for `=12`.
+- **An input file is checked against a first reading of it,** made before the store is opened. If it's
+  then written over, the feed exits with 2 and says that the input changed, so send it again. Appending
+  to it, or replacing it by `mv`, is safe. These overwrites go unnoticed:
+  - One that changes only what the feed has already taken in, which does no harm.
+  - One that's made before that first reading gets there. If its writer has stopped partway through a
+    line, without cutting the file, the mixed line is taken for a real one.
+  - One behind a pipe, as in `cat FILE | refill-inbox feed data`.
+  - One on a standard input that's partly read or open for writing, if the feed can't open that file
+    as /dev/stdin.
 - **A log that's cut from outside between two records goes unnoticed,** as after a bad copy. It opens
   without the later reports, though they were acknowledged.
 - **A report that's lost above a watermark,** such as the last one before a reset, leaves no gap, so

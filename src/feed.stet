@@ -1,5 +1,6 @@
 // Feeds lines of reports to a store, and answers each one on standard output.
 import io
+import ./input { Input }
 import ./reports { Problem, Report }
 import ./store { Store }
 
@@ -83,9 +84,9 @@ fn Feed.handle(edit self, edit target: Store, text: [u8]) {
 
 // Reads the input to its end, and returns the number of lines that were rejected. Whole lines are
 // answered as soon as they arrive, since a sender may wait for one answer before it sends more.
-pub fn run(edit target: Store, take input: io.Reader) -> Size {
+pub fn run(edit target: Store, take source: Input) -> Size {
   claim never uses Stdout except [Feed.handle]
-  claim if succeeds { last io.Reader.next returned none }
+  claim if succeeds { last Input.next returned none }
   claim if succeeds {
     (result > 0)
       == (reports.parse failed _
@@ -93,7 +94,7 @@ pub fn run(edit target: Store, take input: io.Reader) -> Size {
   }
 
   // A feed may be stopped while it waits, so it never waits with a compaction still to try.
-  claim before io.Reader.next(_) {
+  claim before Input.next(_) {
     Store.compact_if_due called and after Store.receive returned _ { Store.compact_if_due called }
   }
 
@@ -101,7 +102,7 @@ pub fn run(edit target: Store, take input: io.Reader) -> Size {
   target.compact_if_due()
 
   var feed = Feed {}, pending = List<u8>()
-  while input.next() is some(chunk) {
+  while source.next() is some(chunk) {
     if chunk.find_last('\n') is some(newline) {
       pending.extend(chunk[..=newline])
       feed.handle(edit target, pending)

@@ -4,6 +4,7 @@ import io
 import system
 import ./feed
 import ./inbox { Machine }
+import ./input
 import ./reports
 import ./store
 import ./views
@@ -51,9 +52,9 @@ fn feed_store(folder: Path, file: Path?, options: FeedOptions) -> u8 {
     result == if is_any_rejected { 1 } else { 0 }
   }
 
-  input = io.reader_or_stdin(file)  // This comes first, so that a mistyped name creates no store.
+  source = input.open(file)  // This comes first, so that a mistyped name creates no store.
   var target = store.open(folder, options.compact_after)
-  rejected = feed.run(edit target, input)
+  rejected = feed.run(edit target, source)
   if rejected == 0 { return 0 }
   complain(some_lines_rejected, "rejected {rejected.with_noun("line", "lines")}")
 }

@@ -641,7 +641,7 @@ test "an input file that shrinks as it's read isn't taken to have ended" with sc
     scenarios.wait(500ms)
     scenarios.write_file("long", "m 1 1 A 1\n")
     expect feeder.wait_for_exit(1m) == 2
-    expect feeder.stderr() == "refill-inbox: \"long\": it's busy\n"
+    expect feeder.stderr() == "refill-inbox: the input changed while it was being read\n"
   })
 }
 
