@@ -688,6 +688,61 @@ test "whatever is written over its input, a feed applies only the lines that it 
   })
 }
 
+// A store that changes under a feed
+
+const log_paths: List<Text> = ["s/inbox.0", "s/inbox.1"]
+
+fn back_up() -> List<List<u8>> { log_paths.map(path => log_bytes(path)) }
+
+fn restore(backup: [List<u8>]) {
+  for at, path in log_paths { scenarios.write_file(path, backup[at]) }
+}
+
+type Mishap = restored | removed | swapped | cut | garbled
+
+fn Mishap.strike(self, backup: [List<u8>]) {
+  if self is :removed | :swapped {
+    for path in log_paths { scenarios.remove_file(path) }
+  }
+
+  match self {
+    :restored | :swapped => restore(backup)
+    :cut => restore([[], []])
+    :garbled => restore(back_up().map(log => log.replace(" ", "!")))
+    :removed => {}
+  }
+}
+
+test "a report that's gone from the store isn't called a duplicate" with scenarios {
+  with_store(() => {
+    _ = run_command("feed s in")
+    backup = back_up()
+    feeder = start_command("feed s")
+    feeder.type_text("m 1 2 A -1\n")
+    scenarios.wait(1s)
+    each(Mishap.all).strike(backup)
+    scenarios.wait(1s)
+    feeder.type_text("m 1 2 A -1\n")
+    feeder.close_input()
+    expect feeder.wait_for_exit(1m) == 2
+    expect feeder.stdout() == "m 1 2 applied\n"
+  })
+}
+
+test "a repeat to an untouched store is a duplicate, even on a full disk" with scenarios {
+  with_store(() => {
+    _ = run_command("feed s in")
+    if each(false, true) { set_disk_fault(:full) }
+    feeder = start_command(each("feed s", "feed s --compact-after 0"))
+    scenarios.wait(1s)
+    set_disk_fault(:full, optional: true)
+    feeder.type_text("m 1 1 A 10\n")
+    feeder.close_input()
+    expect feeder.wait_for_exit(1m) == 0
+    expect feeder.stdout() == "m 1 1 duplicate\n"
+  })
+}
+
 // Damage to the end of the log
 
 // Each of the log's lines has a newline at both ends.
@@ -811,8 +866,12 @@ test "whatever fails, a batch is saved whole or not at all" with scenarios {
     _ = run_command("feed s", input: first_reports)
 
     // A crash can leave old bytes in whichever log file compaction has retired.
-    logs: List<Text> = ["s/inbox.0", "s/inbox.1"]
-    check_all_or_nothing(command, input: later_reports, reads: views_of_store, ignored_files: logs)
+    check_all_or_nothing(
+      command,
+      input: later_reports,
+      reads: views_of_store,
+      ignored_files: log_paths,
+    )
   })
 }
 
