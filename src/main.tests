@@ -729,6 +729,46 @@ test "a report that's gone from the store isn't called a duplicate" with scenari
   })
 }
 
+type Ticks = Int where 0 <= it <= 24
+
+// Each sync takes a tick, so a mishap can strike as the feed opens, saves, compacts or waits.
+test "whatever befalls its store, and whenever, a feed then only acknowledges what's on disk" (
+  mishap: Mishap,
+  moments: [Ticks; 2],
+  compacts: Bool,
+) with scenarios {
+  [backed_up, struck] = moments.sorted() else panic("there are two")
+  with_store(() => {
+    _ = run_command("feed s in")
+    var backup = back_up(), sent = reports_of_turn(0)
+    _ = run_command("feed s", input: sent)
+    set_disk_fault(:slow(1s))
+    feeder = start_command(if compacts { "feed s --compact-after 0" } else { "feed s" })
+    scenarios.wait(500ms)
+    for tick in 0..struck {
+      if tick % 4 == 3 {
+        batch = reports_of_turn(tick / 4 + 1)
+        feeder.type_text(batch)
+        sent.add(batch)
+      }
+
+      scenarios.wait(900ms)
+      if tick + 1 == backed_up { backup = back_up() }
+    }
+
+    mishap.strike(backup)
+    scenarios.wait(1m)
+    answered = feeder.stdout()
+    feeder.type_text(sent)
+    feeder.close_input()
+    if feeder.wait_for_exit(1m) == 0 {
+      expect run_command("counts s") == printed("m A {9 + sent.count("\n")}\n")
+    } else {
+      expect feeder.exit_code() == 2 and feeder.stdout() == answered
+    }
+  })
+}
+
 test "a repeat to an untouched store is a duplicate, even on a full disk" with scenarios {
   with_store(() => {
     _ = run_command("feed s in")
