@@ -38,6 +38,7 @@ hears of the slot before or after it.
 12. Whenever the process is killed, an emptying has reached all of its machine's slots or none.
 13. A feed never applies a report that wasn't a whole line of its input, whatever is written over that
     file once the feed has begun.
+14. `duplicate`, like `applied`, means that the report is in the store on disk.
 
 ## Other rules
 - Rule 9 holds for good, whichever slot the later report was for, and whether or not the older
@@ -70,6 +71,9 @@ hears of the slot before or after it.
   100 tries, with about 7 seconds of pauses, they exit with 2 and say that the log changed.
 - After a crash, a feed needs room for a copy of the log. Without it, the feed exits with 2 in place
   of its first answer, even for a report that the store already has.
+- If a running feed's store is removed, swapped even for a copy, or made to hold other records, the
+  feed exits with 2 in place of its next answer. A change that leaves the records as they were, such
+  as a `touch`, doesn't stop it. A duplicate needs no room on the disk.
 - A damaged log is refused, and left as it is. That includes damage to its last record, since the
   log adds a mark after that record once it's synced. Damage to the mark alone loses no report.
 - If the mark is gone too, as after a power cut or in a copy that stops partway through a record, a

@@ -81,6 +81,9 @@ of arrival makes no difference. In a line of five fields, `emptied` is an ordina
   - One behind a pipe, as in `cat FILE | refill-inbox feed data`.
   - One on a standard input that's partly read or open for writing, if the feed can't open that file
     as /dev/stdin.
+- **Stop a feed before you restore a backup.** A feed looks at the store's files before it answers,
+  and exits with 2 if they've lost a record. It can miss damage in the middle of the log that comes
+  just as it saves a batch, or that leaves the file's size and time alone. The next command finds that.
 - **A log that's cut from outside between two records goes unnoticed,** as after a bad copy. It opens
   without the later reports, though they were acknowledged.
 - **A report that's lost above a watermark,** such as the last one before a reset, leaves no gap, so

@@ -732,14 +732,9 @@ test "a report that's gone from the store isn't called a duplicate" with scenari
 type Ticks = Int where 0 <= it <= 24
 
 // Each sync takes a tick, so a mishap can strike as the feed opens, saves, compacts or waits.
-test "whatever befalls its store, and whenever, a feed then only acknowledges what's on disk" (
-  mishap: Mishap,
-  moments: [Ticks; 2],
-  compacts: Bool,
-) with scenarios {
-  [backed_up, struck] = moments.sorted() else panic("there are two")
+fn check_answers_after(mishap: Mishap, backed_up: Ticks, struck: Ticks, compacts: Bool) {
   with_store(() => {
-    _ = run_command("feed s in")
+    _ = run_command("feed s", input: "m 1 1 A 1\n")
     var backup = back_up(), sent = reports_of_turn(0)
     _ = run_command("feed s", input: sent)
     set_disk_fault(:slow(1s))
@@ -762,10 +757,37 @@ test "whatever befalls its store, and whenever, a feed then only acknowledges wh
     feeder.type_text(sent)
     feeder.close_input()
     if feeder.wait_for_exit(1m) == 0 {
-      expect run_command("counts s") == printed("m A {9 + sent.count("\n")}\n")
+      expect run_command("counts s") == printed("m A {sent.count("\n")}\n")
     } else {
       expect feeder.exit_code() == 2 and feeder.stdout() == answered
     }
+  })
+}
+
+test "whatever befalls its store, and whenever, a feed then only acknowledges what's on disk" (
+  mishap: Mishap,
+  moments: [Ticks; 2],
+  compacts: Bool,
+) with scenarios {
+  [backed_up, struck] = moments.sorted() else panic("there are two")
+  check_answers_after(mishap, backed_up, struck, compacts)
+}
+
+test "a backup that's restored during a compaction isn't taken for its snapshots" with scenarios {
+  check_answers_after(:restored, backed_up: 1, struck: each(1..=12), compacts: true)
+}
+
+test "a feed goes on if its store is written over with what it already held" with scenarios {
+  with_store(() => {
+    feeder = start_command(each("feed s", "feed s --compact-after 0"))
+    feeder.type_text(numbered(300, n => "m 1 {1000 - 2 * n} A 1\n"))
+    scenarios.wait(1s)
+    restore(back_up())
+    feeder.type_text("m 1 998 A 1\nm 1 1 A 1\n")
+    feeder.close_input()
+    expect feeder.wait_for_exit(1m) == 0
+    expect feeder.stdout().ends_with("m 1 998 duplicate\nm 1 1 applied\n")
+    expect run_command("counts s") == printed("m A 301\n")
   })
 }
 

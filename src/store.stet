@@ -8,9 +8,9 @@ import bytes { Bytes }
 import error
 import server/wal
 import ./inbox { Inbox, Machine, Verdict }
+import ./log_files { Digest, LogFiles, log_name }
 import ./reports { Report, ReportV1 }
 
-const log_name = "inbox"
 pub const default_compact_after = 4 << 20
 
 // A compacted log begins with a snapshot of each machine.
@@ -82,16 +82,25 @@ pub fn load(folder: Path) -> Inbox {
   }
 }
 
-pub unique type Store { state: Inbox, log: wal.BlockingLog }
+pub unique type Store { state: Inbox, log: wal.BlockingLog, files: LogFiles }
 
 // Opens the store for writing, and creates it if it's missing. Only one process can have it open.
 // The log is compacted once it has grown by `compact_after` bytes, or by the size of its snapshots
 // if that's more.
 pub fn open(folder: Path, compact_after: Size = default_compact_after) -> Store {
-  var state = Inbox.new()
-  var log = wal.open_blocking(folder, log_name, record => replay(edit state, record))
+  var state = Inbox.new(), replayed = Digest {}
+  var log = wal.open_blocking(folder, log_name, record => {
+    replayed.add(record)
+    replay(edit state, record)
+  })
+
   log.set_checkpoint_size(compact_after)
-  Store { state, log }
+  Store { state, log, files: log_files.watch(folder, replayed) }
+}
+
+fn Store.append(edit self, record: [u8]) {
+  @log.append(record)
+  @files.follow_append(record)
 }
 
 // Applies the batch, and returns a verdict for each report once all of them are safe on disk.
@@ -123,35 +132,48 @@ pub fn Store.receive(edit self, batch: [Report]) -> List<Verdict> {
   }
 
   // Only the disk can make it fail, and then nothing changes.
-  claim fails == (wal.BlockingLog.repair returned false or wal.BlockingLog.append failed _)
+  claim fails
+    == (wal.BlockingLog.repair returned false
+      or LogFiles.check failed _
+      or wal.BlockingLog.append failed _
+      or LogFiles.follow_append failed _)
   claim if fails { identical(@state, old @state) }
 
   // After a crash on a full disk, what was replayed may not be durable yet. Calling one of those
   // reports a duplicate would acknowledge it, so nothing is answered until the log is repaired.
   claim if succeeds { last wal.BlockingLog.repair returned true }
 
+  // The log only looks at its files as it writes, and a duplicate writes nothing.
+  claim if succeeds { LogFiles.check returned _ }
+
   if not @log.repair() {
     fail error.other("the disk has no room to recover the store")
   }
 
+  @files.check()
   fresh = batch.filter(report => @state.is_new(report) and not @state.lacks_history_for(report))
-  if not fresh.is_empty() { @log.append(bytes.encode(Record.batch(fresh))) }
+  if not fresh.is_empty() { @append(bytes.encode(Record.batch(fresh))) }
   @state.apply_all(batch)
 }
 
 // A claim can't name the calls of `put`, so they all go through here.
 fn put_record(record: [u8], put: fn([u8])) { put(record) }
 
-// Passes `put` a snapshot of each machine, and nothing else.
-fn put_snapshots(state: Inbox, put: fn([u8])) {
+// Passes `put` a snapshot of each machine, and nothing else. Returns their digest.
+fn put_snapshots(state: Inbox, put: fn([u8])) -> Digest {
   claim put_record.calls.size == state.machines.size
   claim every name, machine in state.machines {
     any put_record(record, _) returned _ { bytes.spells(record, Record.snapshot(name, machine)) }
   }
 
+  var digest = Digest {}
   for name, machine in state.machines {
-    put_record(bytes.encode(Record.snapshot(name, machine)), put)
+    snapshot = bytes.encode(Record.snapshot(name, machine))
+    put_record(snapshot, put)
+    digest.add(snapshot)
   }
+
+  digest
 }
 
 // If compacting fails, that's logged and the old log stays in use.
@@ -160,13 +182,16 @@ pub fn Store.compact_if_due(edit self) {
   claim @state.stands_for(old @state)
   claim before put_snapshots(state, _) { state.stands_for(old @state) }
 
+  var snapshots: Digest? = none
   @log.checkpoint_if_due(put => {
     // Whatever this puts replaces the whole log, so putting nothing would empty the store.
     claim put_snapshots.calls.size == 1
 
     @state.condense()
-    put_snapshots(@state, put)
+    snapshots = put_snapshots(@state, put)
   })
+
+  if snapshots is some(digest) { @files.follow_compaction(digest) }
 }
 
 spec fn holds(record: [u8], report: Report) -> Bool {

@@ -84,7 +84,7 @@ test "replaying the snapshots gives back every count, watermark and gap" (
 ) {
   var original = Inbox.new(), restored = Inbox.new()
   _ = original.apply_all(crowded.map(sample => sample.report()) + scattered)
-  put_snapshots(original, record => { expect replay(edit restored, record) })
+  _ = put_snapshots(original, record => { expect replay(edit restored, record) })
 
   expect restored.machines.keys() == original.machines.keys()
   for name, machine in original.machines {
