@@ -912,6 +912,57 @@ test "a power cut can take the mark, but not the record before it" with scenario
   })
 }
 
+// A feed that finishes normally
+
+// Flips a bit in the last report for the slot A, and then puts it back.
+fn check_damage_is_refused() {
+  intact = back_up()
+  var damaged = copy intact
+  for edit log in damaged {
+    if log.find_last('A') is some(at) { log[at] ^= 1 }
+  }
+
+  restore(damaged)
+  for command in ["counts s", "gaps s", "audit s", "feed s"] {
+    refused = run_command(command)
+    expect refused.exit_code == 2 and refused.stdout == ""
+  }
+
+  expect back_up() == damaged
+  restore(intact)
+}
+
+// There's no room here for the copy of the log that's made after a crash.
+fn check_no_recovery_is_needed() {
+  free_bytes = main_host().edit_disk(disk => replace(edit disk.free_bytes, 0))
+  expect run_command("feed s in") == printed("m 1 1 duplicate\n")
+  main_host().edit_disk(disk => { disk.free_bytes = free_bytes })
+}
+
+fn with_reports(count: Size, scene: fn()) {
+  with_store(() => {
+    expect run_command("feed s", input: numbered(count, n => "m 1 {n} A 1\n"))
+      == printed(numbered(count, n => "m 1 {n} applied\n"))
+    scene()
+  })
+}
+
+test "a flipped bit in a record of 39 or 40 reports is refused" with scenarios {
+  with_reports(each(39, 40), check_damage_is_refused)
+}
+
+test "a store of 39 or 40 reports needs no room to answer a repeat" with scenarios {
+  with_reports(each(39, 40), check_no_recovery_is_needed)
+}
+
+test "a store of 40 reports takes more" with scenarios {
+  with_reports(40, () => {
+    expect run_command("feed s", input: "m 1 1 A 1\nm 1 42 A -3\nm 1 40 A 1\n")
+      == printed("m 1 1 duplicate\nm 1 42 applied\nm 1 40 duplicate\n")
+    expect run_command("audit s") == printed("m A 37 uncounted missing 1\n")
+  })
+}
+
 // Crashes and races
 
 // Each change is a different power of two, so a count shows which reports are in it, and how often.
