@@ -963,6 +963,51 @@ test "a store of 40 reports takes more" with scenarios {
   })
 }
 
+type Past = fed | compacted | crashed
+
+fn with_past(past: Past, scene: fn()) {
+  with_store(() => {
+    match past {
+      :fed => expect run_command("feed s in").exit_code == 0
+      :compacted => expect run_command("feed s in --compact-after 0").exit_code == 0
+      :crashed => kill_during_sync("feed s", "m 1 1 A 10\n")
+    }
+
+    scene()
+  })
+}
+
+test "wherever in a sector its last record ends, a feed leaves nothing to recover" with scenarios {
+  set_time_limit(120s)
+  with_past(each(Past.all), () => {
+    start = back_up()
+    for size in 1..=530 {
+      restore(start)
+      expect run_command("feed s", input: "m 1 2 {"A".repeat(size)} 1\n").exit_code == 0
+      check_damage_is_refused()
+      check_no_recovery_is_needed()
+    }
+  })
+}
+
+// A power cut is a crash, even if it comes after the feed has finished.
+test "whatever fails, a feed that finishes leaves nothing to recover" with scenarios {
+  input = each("", "m 1 1 A 10\n", "m 1 2 A -1\n")
+  with_past(each(:fed, :crashed), () => {
+    fed = simulate(except: [:power_loss], () => run_command("feed s", input))
+    if fed.exit_code == 0 { check_no_recovery_is_needed() }
+  })
+}
+
+test "a feed with no input doesn't finish if there's no room to recover" with scenarios {
+  with_past(:crashed, () => {
+    set_disk_fault(:full)
+    refused = run_command("feed s")
+    expect refused.exit_code == 2
+    expect refused.stderr.ends_with("refill-inbox: the disk has no room to recover the store\n")
+  })
+}
+
 // Crashes and races
 
 // Each change is a different power of two, so a count shows which reports are in it, and how often.
