@@ -1,13 +1,13 @@
 # Notes
 
 ## Open questions
-- **Does an emptying reach a slot that the store first hears of afterwards?** It does here. The
-  ticket says "each slot that the store has", but if that meant only the slots it had when the
-  emptying arrived, rule 2 would break: `m 1 1 A +5` and `m 1 2 emptied` would leave 0 in one order
-  and 5 in the other. So even a slot that's first used after an emptying is audited as counted
-  there, with `off 0`.
+- **Should a feed of duplicates exit with 0 on a disk that takes no write at all?** It does here,
+  since a repeat is still a `duplicate` on a full disk. But opening the log rewrites its mark. An
+  ordinary full disk allows that, and one that copies on write may not. Then the feed gives a
+  warning, and the next one takes the store for a crashed one, against rule 15. Exiting with 2
+  wouldn't bring the mark back.
 
-The seven that the owner has settled are at the end.
+Those that the owner has settled are at the end.
 
 ## Rules that must always hold
 Of a machine's reports, the *later* has the higher generation, or the same generation and the higher
@@ -39,6 +39,8 @@ hears of the slot before or after it.
 13. A feed never applies a report that wasn't a whole line of its input, whatever is written over that
     file once the feed has begun.
 14. `duplicate`, like `applied`, means that the report is in the store on disk.
+15. A feed that finishes normally never leaves a store that's treated as if it had crashed, whatever it
+    was fed. The open question has the one exception.
 
 ## Other rules
 - Rule 9 holds for good, whichever slot the later report was for, and whether or not the older
@@ -70,7 +72,7 @@ hears of the slot before or after it.
 - They start again if a feed compacts the log as they read, or the disk says that it's busy. After
   100 tries, with about 7 seconds of pauses, they exit with 2 and say that the log changed.
 - After a crash, a feed needs room for a copy of the log. Without it, the feed exits with 2 in place
-  of its first answer, even for a report that the store already has.
+  of its first answer, even for a report that the store already has, and even with no input.
 - If a running feed's store is removed, swapped even for a copy, or made to hold other records, the
   feed exits with 2 in place of its next answer. A change that leaves the records as they were, such
   as a `touch`, doesn't stop it. A duplicate needs no room on the disk.
@@ -95,3 +97,5 @@ The owner has settled these:
 - Names aren't normalized, so two encodings of `café` are two machines.
 - A line that's cut short, and still reads as a report, goes unnoticed.
 - A log that's cut from outside between two records goes unnoticed, and opens without the later ones.
+- An emptying reaches a slot that the store first hears of afterwards, or rule 2 would break. So even
+  a slot that's first used after an emptying is audited as counted there, with `off 0`.

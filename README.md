@@ -91,7 +91,11 @@ of arrival makes no difference. In a line of five fields, `emptied` is an ordina
 
 ## The files
 A store is a folder with a checksummed write-ahead log, kept by Stet's `server/wal` in `inbox.0` and
-`inbox.1`. Each batch of new reports is one record and one sync. The log is compacted into a
+`inbox.1`. Each batch of new reports is one record and one sync. A mark after the last record shows
+that no crash came, and where the log leaves that out, an empty record is added to get one. To see
+that, src/log_files.stet reads the files itself, and so depends on their layout.
+
+The log is compacted into a
 snapshot of each machine once it has grown by 4 MiB (`feed --compact-after BYTES`), or by the size
 of the snapshots if that's more. A snapshot has each slot's last two stocktakes, and a subtotal of
 its changes for each unbroken run of numbers, split at those two (src/slot.stet). It also has the

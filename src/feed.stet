@@ -87,6 +87,7 @@ fn Feed.handle(edit self, edit target: Store, text: [u8]) {
 pub fn run(edit target: Store, take source: Input) -> Size {
   claim never uses Stdout except [Feed.handle]
   claim if succeeds { last Input.next returned none }
+  claim if succeeds { Store.finish returned _ }
   claim if succeeds {
     (result > 0)
       == (reports.parse failed _
@@ -113,5 +114,6 @@ pub fn run(edit target: Store, take source: Input) -> Size {
   }
 
   if not pending.is_empty() { feed.handle(edit target, pending) }
+  target.finish()
   feed.rejected
 }

@@ -30,7 +30,7 @@ fn Line.of(text: [u8]) -> Line {
 }
 
 // A file as it was when it was last read. Its next record goes at the offset `end`.
-type LogFile { path: Path, stat: io.Stat, epoch: Int = 0, end: Int = 0 }
+type LogFile { path: Path, stat: io.Stat, epoch: Int = 0, end: Int = 0, lacks_mark: Bool = false }
 
 fn LogFile.read(path: Path) -> LogFile {
   file = io.open(path)
@@ -42,9 +42,14 @@ fn LogFile.read(path: Path) -> LogFile {
 fn LogFile.read_on(edit self, file: io.File) {
   var reader = file.reader(at: @end)
   while reader.fill(1) > 0 and reader.buffered()[0] != 0 {
+    start = reader.position()
     text = reader.read_until('\n') else break
     if text.is_empty() { continue }
-    match Line.of(text) {
+    if reader.position() == start + text.size { break }  // A write failed before its newline.
+
+    line = Line.of(text)
+    @lacks_mark = line is :record
+    match line {
       :header(epoch) => @epoch = epoch
       :start | :record => {}
       :mark | :other => break
@@ -101,6 +106,9 @@ fn LogFiles.reread(edit self, expected: [Digest]) {
   if not expected.has(now.digest) { fail changed() }
   self = now
 }
+
+// True if the log ends with a record, as it would after a crash.
+pub fn LogFiles.lacks_mark(self) -> Bool { @live.lacks_mark }
 
 fn LogFiles.are_untouched(self) -> Bool { @live.is_untouched() and @spare.is_untouched() }
 

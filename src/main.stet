@@ -35,6 +35,7 @@ claim never uses files except [
   store.open,
   store.Store.receive,
   store.Store.compact_if_due,
+  store.Store.finish,
 ]
 
 const some_lines_rejected: u8 = 1

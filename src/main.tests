@@ -963,6 +963,17 @@ test "a store of 40 reports takes more" with scenarios {
   })
 }
 
+test "a log that an earlier version left with no mark opens, and is protected once it's fed"
+    with scenarios {
+  with_reports(40, () => {
+    scenarios.write_file("s/inbox.0", log_bytes("s/inbox.0")[..504])  // That's just the 40 reports.
+    expect run_command("counts s") == printed("m A 40\n")
+    expect run_command(each("feed s", "feed s in")).exit_code == 0
+    check_damage_is_refused()
+    check_no_recovery_is_needed()
+  })
+}
+
 type Past = fed | compacted | crashed
 
 fn with_past(past: Past, scene: fn()) {
@@ -990,12 +1001,35 @@ test "wherever in a sector its last record ends, a feed leaves nothing to recove
   })
 }
 
+const mark_was_lost = "the disk is full, and the next feed may need room to recover the store"
+
 // A power cut is a crash, even if it comes after the feed has finished.
 test "whatever fails, a feed that finishes leaves nothing to recover" with scenarios {
   input = each("", "m 1 1 A 10\n", "m 1 2 A -1\n")
   with_past(each(:fed, :crashed), () => {
     fed = simulate(except: [:power_loss], () => run_command("feed s", input))
-    if fed.exit_code == 0 { check_no_recovery_is_needed() }
+    if fed.stderr.contains(mark_was_lost) {
+      expect not fed.stdout.contains("applied")
+    } else if fed.exit_code == 0 {
+      check_no_recovery_is_needed()
+    }
+  })
+}
+
+test "a mark that's cut short as the log is opened is written again" with scenarios {
+  with_past(:fed, () => {
+    fed = simulate(replay: "cut_short(file_write, 1)", () => run_command("feed s in"))
+    expect fed == printed("m 1 1 duplicate\n")
+    check_no_recovery_is_needed()
+  })
+}
+
+test "a disk that takes no write still answers a repeat, with a warning" with scenarios {
+  with_past(:fed, () => {
+    faults = "cut_short(file_write, 1), cut_short(file_write, 2), cut_short(file_write, 3)"
+    fed = simulate(replay: faults, () => run_command("feed s in"))
+    expect fed.exit_code == 0 and fed.stdout == "m 1 1 duplicate\n"
+    expect fed.stderr.contains(mark_was_lost)
   })
 }
 

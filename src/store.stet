@@ -103,6 +103,27 @@ fn Store.append(edit self, record: [u8]) {
   @files.follow_append(record)
 }
 
+fn Store.repair(edit self) {
+  if not @log.repair() {
+    fail error.other("the disk has no room to recover the store")
+  }
+}
+
+// A log with no mark after its last record is taken to have crashed. But the log leaves the mark
+// out if it would cross a 512-byte sector, or can't be written. An empty batch gives it another
+// try, and two are always enough to reach the next sector.
+fn Store.ensure_mark(edit self) {
+  claim if succeeds { not @files.lacks_mark() }
+
+  for _ in 0..2 {
+    if @files.lacks_mark() { @append(bytes.encode(Record.batch([]))) }
+  }
+
+  if @files.lacks_mark() {
+    fail error.other("the end of the store's log couldn't be written")
+  }
+}
+
 // Applies the batch, and returns a verdict for each report once all of them are safe on disk.
 pub fn Store.receive(edit self, batch: [Report]) -> List<Verdict> {
   // A report is only acknowledged if it was here already, or the log has confirmed a record with
@@ -115,11 +136,17 @@ pub fn Store.receive(edit self, batch: [Report]) -> List<Verdict> {
     }
   }
 
-  // The log gets one record at most, with nothing in it but the batch's new reports.
-  claim wal.BlockingLog.append.calls.size <= 1
+  // The log gets the batch's new reports, and nothing else, in one record. Any after it is empty.
   claim before wal.BlockingLog.append(_, record) {
-    bytes.spells(record, Record.batch((old @state).new_in(batch)))
+    if wal.BlockingLog.append called {
+      bytes.spells(record, Record.batch([]))
+    } else {
+      bytes.spells(record, Record.batch((old @state).new_in(batch)))
+    }
   }
+
+  // Damage to a record that was acknowledged can't pass for a write that never finished.
+  claim if succeeds and wal.BlockingLog.append called { not @files.lacks_mark() }
 
   // A new report is answered `applied` and changes its slot, and a repeat does neither.
   claim if succeeds { inbox.are_right(result, old @state, batch) }
@@ -136,7 +163,8 @@ pub fn Store.receive(edit self, batch: [Report]) -> List<Verdict> {
     == (wal.BlockingLog.repair returned false
       or LogFiles.check failed _
       or wal.BlockingLog.append failed _
-      or LogFiles.follow_append failed _)
+      or LogFiles.follow_append failed _
+      or Store.ensure_mark failed _)
   claim if fails { identical(@state, old @state) }
 
   // After a crash on a full disk, what was replayed may not be durable yet. Calling one of those
@@ -146,14 +174,28 @@ pub fn Store.receive(edit self, batch: [Report]) -> List<Verdict> {
   // The log only looks at its files as it writes, and a duplicate writes nothing.
   claim if succeeds { LogFiles.check returned _ }
 
-  if not @log.repair() {
-    fail error.other("the disk has no room to recover the store")
-  }
-
+  @repair()
   @files.check()
   fresh = batch.filter(report => @state.is_new(report) and not @state.lacks_history_for(report))
-  if not fresh.is_empty() { @append(bytes.encode(Record.batch(fresh))) }
+  if not fresh.is_empty() {
+    @append(bytes.encode(Record.batch(fresh)))
+    @ensure_mark()
+  }
+
   @state.apply_all(batch)
+}
+
+// Leaves the store with nothing to recover, even if it was given no new report.
+pub fn Store.finish(edit self) {
+  claim if succeeds { last wal.BlockingLog.repair returned true }
+
+  @repair()
+
+  // Opening the log rewrites its mark. A disk that's too full even for that mustn't fail a feed of
+  // duplicates.
+  @ensure_mark() catch error.Error { cause: :full | :too_large, .. } {
+    Log.line("refill-inbox: the disk is full, and the next feed may need room to recover the store")
+  }
 }
 
 // A claim can't name the calls of `put`, so they all go through here.
