@@ -912,6 +912,26 @@ test "a power cut can take the mark, but not the record before it" with scenario
   })
 }
 
+// Files that were cut before the store had been fully created
+
+const started_anew = "a new empty store was started"
+
+test "a ruined copy isn't shown as an empty store, and a feed says that it starts anew"
+    with scenarios {
+  left = each("", "\n")
+  with_store(() => {
+    for path in log_paths { scenarios.write_file(path, left) }
+    for view in views_of_store {
+      refused = run_command(view)
+      expect refused.exit_code == 2 and refused.stdout == ""
+    }
+
+    fed = run_command("feed s")
+    expect fed.exit_code == 0 and fed.stdout == "" and fed.stderr.contains(started_anew)
+    for command in views_of_store + ["feed s"] { expect run_command(command) == printed("") }
+  })
+}
+
 // A feed that finishes normally
 
 // Flips a bit in the last report for the slot A, and then puts it back.
