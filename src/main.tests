@@ -932,6 +932,31 @@ test "a ruined copy isn't shown as an empty store, and a feed says that it start
   })
 }
 
+type CutSize = Int where 0 <= it <= 80
+
+test "however its files are cut, a store only looks empty if all of a new one is left" (
+  sizes: [CutSize; 2],
+  past: Past,
+) with scenarios {
+  with_past(past, () => {
+    _ = run_command("feed t")
+    var is_whole = true
+    for at, log in back_up() {
+      left = log.first_items(sizes[at])
+      scenarios.write_file(log_paths[at], left)
+      if not left.starts_with(log_bytes("t/inbox.{at}")) { is_whole = false }
+    }
+
+    counts = run_command("counts s")
+    if counts == printed("") { expect is_whole }
+
+    // A feed only goes on from what the views refuse by saying so.
+    fed = run_command("feed s")
+    expect fed.stderr.contains(started_anew) == (counts.exit_code == 2 and fed.exit_code == 0)
+    expect run_command("counts s").exit_code == fed.exit_code
+  })
+}
+
 // A feed that finishes normally
 
 // Flips a bit in the last report for the slot A, and then puts it back.
