@@ -68,6 +68,8 @@ hears of the slot before or after it.
   of, and aren't listed as gaps or counted in `missing`. They still count when they arrive.
 - `counts`, `gaps` and `audit` fail for a store that doesn't exist, or a machine that has never
   reported.
+- They also fail for files that hold no report, and less than a new store's do. A feed starts a new
+  store there and says so, even with no input, unless the log refuses them as damaged.
 - They may show a report that was written but not yet acknowledged, which a power cut can undo.
 - They start again if a feed compacts the log as they read, or the disk says that it's busy. After
   100 tries, with about 7 seconds of pauses, they exit with 2 and say that the log changed.

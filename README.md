@@ -86,6 +86,9 @@ of arrival makes no difference. In a line of five fields, `emptied` is an ordina
   just as it saves a batch, or that leaves the file's size and time alone. The next command finds that.
 - **A log that's cut from outside between two records goes unnoticed,** as after a bad copy. It opens
   without the later reports, though they were acknowledged.
+- **A feed starts a new store where both files were cut to nothing,** or to one byte, and says so. A
+  first feed that's killed early leaves the same files as such a ruined copy. The views exit with 2
+  there, so run one on a copy before you feed it.
 - **A report that's lost above a watermark,** such as the last one before a reset, leaves no gap, so
   `missing` can't count it.
 

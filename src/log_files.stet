@@ -9,6 +9,15 @@ import server/wal
 
 pub const log_name = "inbox"
 
+// The last step in creating a log is to write this much to its second file.
+const header_size = 64
+
+// True if a log has some of its files, but less than a new one has.
+pub fn is_incomplete(folder: Path) -> Bool {
+  second = io.stat("{folder}/{log_name}.1") else return io.exists("{folder}/{log_name}.0")
+  second.size < header_size
+}
+
 // A checksum of a series of records.
 pub data Digest { hash: u64 = 0 }
 

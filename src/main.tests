@@ -914,7 +914,7 @@ test "a power cut can take the mark, but not the record before it" with scenario
 
 // Files that were cut before the store had been fully created
 
-const started_anew = "a new empty store was started"
+const started_anew = "a new empty store was created"
 
 test "a ruined copy isn't shown as an empty store, and a feed says that it starts anew"
     with scenarios {

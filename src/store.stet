@@ -71,7 +71,7 @@ fn read_once(folder: Path) -> Inbox {
 // Returns what the folder holds, without changing it or waiting for a writer. A read is busy if a
 // writer compacts the log meanwhile, or if the disk says so, which may never end.
 pub fn load(folder: Path) -> Inbox {
-  backoff.retry(
+  state = backoff.retry(
     () => read_once(folder),
     should_retry: e => e.cause is :busy,
     max_attempts: 100,
@@ -80,6 +80,13 @@ pub fn load(folder: Path) -> Inbox {
   ) catch error.Error { cause: :missing, .. } {
     fail error.other("there's no store in {folder.display()}, or one of its files is missing")
   }
+
+  // The log takes this for a creation that was interrupted, but a ruined copy looks the same.
+  if state.machines.is_empty() and log_files.is_incomplete(folder) {
+    fail error.other("the store in {folder.display()} was cut short, or never fully created")
+  }
+
+  state
 }
 
 pub unique type Store { state: Inbox, log: wal.BlockingLog, files: LogFiles }
@@ -88,11 +95,16 @@ pub unique type Store { state: Inbox, log: wal.BlockingLog, files: LogFiles }
 // The log is compacted once it has grown by `compact_after` bytes, or by the size of its snapshots
 // if that's more.
 pub fn open(folder: Path, compact_after: Size = default_compact_after) -> Store {
+  was_incomplete = log_files.is_incomplete(folder)
   var state = Inbox.new(), replayed = Digest {}
   var log = wal.open_blocking(folder, log_name, record => {
     replayed.add(record)
     replay(edit state, record)
   })
+
+  if state.machines.is_empty() and was_incomplete {
+    Log.line("refill-inbox: the store's files were incomplete, so a new empty store was created")
+  }
 
   log.set_checkpoint_size(compact_after)
   Store { state, log, files: log_files.watch(folder, replayed) }
