@@ -86,9 +86,15 @@ of arrival makes no difference. In a line of five fields, `emptied` is an ordina
   just as it saves a batch, or that leaves the file's size and time alone. The next command finds that.
 - **A log that's cut from outside between two records goes unnoticed,** as after a bad copy. It opens
   without the later reports, though they were acknowledged.
+- **The views don't notice a log whose end was cut or zeroed from outside,** even partway through a
+  record. They show the reports before that point and exit with 0, so they can't vouch for a backup.
+- **Only the latest dropped bytes are kept.** When a feed drops a log's torn end, that replaces
+  whatever `inbox.torn` held.
 - **A feed starts a new store where both files were cut to nothing,** or to one byte, and says so. A
   first feed that's killed early leaves the same files as such a ruined copy. The views exit with 2
   there, so run one on a copy before you feed it.
+- **A report with a mistyped generation or number can't be taken back.** One that's too high leaves a
+  false gap, or if it's a stocktake or an emptying, outranks the machine's reports until they pass it.
 - **A report that's lost above a watermark,** such as the last one before a reset, leaves no gap, so
   `missing` can't count it.
 
@@ -98,11 +104,11 @@ A store is a folder with a checksummed write-ahead log, kept by Stet's `server/w
 that no crash came, and where the log leaves that out, an empty record is added to get one. To see
 that, src/log_files.stet reads the files itself, and so depends on their layout.
 
-The log is compacted into a
-snapshot of each machine once it has grown by 4 MiB (`feed --compact-after BYTES`), or by the size
-of the snapshots if that's more. A snapshot has each slot's last two stocktakes, and a subtotal of
-its changes for each unbroken run of numbers, split at those two (src/slot.stet). It also has the
-machine's last two emptyings, for slots that are yet to be heard of.
+The log is compacted into a snapshot of each machine once it has grown by 4 MiB (`feed
+--compact-after BYTES`), or by the size of the snapshots if that's more. A snapshot has each slot's
+last two stocktakes, and a subtotal of its changes for each unbroken run of numbers, split at those
+two (src/slot.stet). It also has the machine's last two emptyings, for slots that are yet to be
+heard of.
 
 An emptying takes time for each of its machine's slots, both when it's fed and when it's replayed.
 20,000 emptyings of a machine with 20,000 slots took 2 seconds.
@@ -131,9 +137,11 @@ a restart or a crash is only tested, and so is the text that's read and printed.
 - **Gaps.** The watermark is the highest number seen, and the gaps are exactly the numbers missing
   below it. Turning them into a snapshot's list of gaps and back loses nothing.
 - **Saving.** The store only calls a report applied once the log has confirmed a record that holds
-  it. It gives no answer while the log needs repair. A batch makes one record at most, which leaves
-  out the reports that the store already had or that are too early. A batch fails only if the log
-  does, and then nothing changes in memory.
+  it. It gives no answer while the log needs repair, or unless its check of the files has passed, or
+  while a record that it has just written seems to lack its mark. A batch's reports go in one record,
+  which leaves out those that the store already had or that are too early, and any record after that
+  is empty. A batch fails only if the log or one of those checks does, and then no count or gap
+  changes in memory. What the checks notice is only tested.
 - **Replaying.** Once it's decoded, a record changes the counts and gaps just as its batch did. A
   snapshot puts back its own machine, and leaves the others alone. A record that can't be decoded,
   or a snapshot of a machine that's already there, is refused and changes nothing.
@@ -148,12 +156,14 @@ a restart or a crash is only tested, and so is the text that's read and printed.
   only after it has dealt with them. A feed fails if it can't print them, and one that finishes has
   read its input to the end. That the reports reach the store in the order of their lines, so that
   the first copy counts, is only tested.
+- **Input files.** A piece of a file is only handed over if it has the size and checksum that were
+  noted for it. Noting them is only tested.
 - **Exit codes.** A feed that finishes works out 1 if a line was rejected, or else 0. That the
   program exits with that number is only tested. A command that fails with an error exits with 2.
 - **Parsing.** A line without its newline is never read as a report. No report's name has a
   character that the parser's list calls invisible.
 - **Files.** `counts`, `gaps` and `audit` never change a file. `feed` only does so to open the store,
-  save a batch or compact.
+  save a batch, compact or finish.
 
 ## What's only tested
 - Recovery as a whole: that records decode to what was written, that opening replays each one once,
@@ -169,6 +179,13 @@ a restart or a crash is only tested, and so is the text that's read and printed.
   and that a view retries a busy store and then gives up.
 - What happens to a damaged log, as NOTES.md describes it. The tests flip a bit in each byte of a
   small log, tear its last record, and damage a snapshot.
+- That a feed applies only the lines that its file began with. The tests draw overwrites and their
+  moments, and try the built program on a named file and on standard input.
+- That a feed stops answering once its store is restored, removed, swapped, cut or garbled, whether it
+  was opening, saving, compacting or waiting.
+- That a feed which finishes leaves nothing to recover, wherever in a sector its log ends and
+  whichever write fails. NOTES.md has an exception, for a disk that takes no write at all.
+- That files which were cut to less than a new store's aren't shown as an empty store.
 - Cutting the input into lines, matching each answer and line number to its line, the total of
   rejected lines, and the text of `counts`, `gaps` and `audit`. Most of these are compared with a
   model.
