@@ -932,6 +932,15 @@ test "a ruined copy isn't shown as an empty store, and a feed says that it start
   })
 }
 
+test "an empty store that a second feed finished creating survives a power cut" with scenarios {
+  scenarios.run(main, autostart: false, () => {
+    _ = simulate(() => run_command("feed s"))
+    expect run_command("feed s").exit_code == 0
+    power_loss()
+    expect run_command("counts s") == printed("")
+  })
+}
+
 type CutSize = Int where 0 <= it <= 80
 
 test "however its files are cut, a store only looks empty if all of a new one is left" (

@@ -6,6 +6,7 @@
 import backoff
 import bytes { Bytes }
 import error
+import io
 import server/wal
 import ./inbox { Inbox, Machine, Verdict }
 import ./log_files { Digest, LogFiles, log_name }
@@ -102,8 +103,13 @@ pub fn open(folder: Path, compact_after: Size = default_compact_after) -> Store 
     replay(edit state, record)
   })
 
-  if state.machines.is_empty() and was_incomplete {
-    Log.line("refill-inbox: the store's files were incomplete, so a new empty store was created")
+  if state.machines.is_empty() {
+    if was_incomplete {
+      Log.line("refill-inbox: the store's files were incomplete, so a new empty store was created")
+    }
+
+    // If the first feed was killed before this sync, a power cut could make the store look ruined.
+    io.sync("{folder}/{log_name}.1")
   }
 
   log.set_checkpoint_size(compact_after)
