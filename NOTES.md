@@ -1,14 +1,5 @@
 # Notes
 
-## Open questions
-- **Should a feed of duplicates exit with 0 on a disk that takes no write at all?** It does here,
-  since a repeat is still a `duplicate` on a full disk. But opening the log rewrites its mark. An
-  ordinary full disk allows that, and one that copies on write may not. Then the feed gives a
-  warning, and the next one takes the store for a crashed one, against rule 15. Exiting with 2
-  wouldn't bring the mark back.
-
-Those that the owner has settled are at the end.
-
 ## Rules that must always hold
 Of a machine's reports, the *later* has the higher generation, or the same generation and the higher
 number. A report is a change, a stocktake or an emptying, and all kinds share the machine's numbering.
@@ -40,7 +31,7 @@ hears of the slot before or after it.
     file once the feed has begun.
 14. `duplicate`, like `applied`, means that the report is in the store on disk.
 15. A feed that finishes normally never leaves a store that's treated as if it had crashed, whatever it
-    was fed. The open question has the one exception.
+    was fed. The one exception is a disk that takes no write, which is among README.md's limits.
 
 ## Other rules
 - Rule 9 holds for good, whichever slot the later report was for, and whether or not the older

@@ -81,6 +81,9 @@ of arrival makes no difference. In a line of five fields, `emptied` is an ordina
   - One behind a pipe, as in `cat FILE | refill-inbox feed data`.
   - One on a standard input that's partly read or open for writing, if the feed can't open that file
     as /dev/stdin.
+- **On a disk that takes no write at all, a feed of duplicates answers, warns and exits with 0.** An
+  ordinary full disk still lets a feed rewrite the end of the log, but one that copies on write may
+  not. The next feed then takes the store for a crashed one, and needs room to recover it.
 - **Stop a feed before you restore a backup.** A feed looks at the store's files before it answers,
   and exits with 2 if they've lost a record. It can miss damage in the middle of the log that comes
   just as it saves a batch, or that leaves the file's size and time alone. The next command finds that.
@@ -184,7 +187,7 @@ a restart or a crash is only tested, and so is the text that's read and printed.
 - That a feed stops answering once its store is restored, removed, swapped, cut or garbled, whether it
   was opening, saving, compacting or waiting.
 - That a feed which finishes leaves nothing to recover, wherever in a sector its log ends and
-  whichever write fails. NOTES.md has an exception, for a disk that takes no write at all.
+  whichever write fails. A disk that takes no write at all is the exception (see Limits).
 - That files which were cut to less than a new store's aren't shown as an empty store.
 - Cutting the input into lines, matching each answer and line number to its line, the total of
   rejected lines, and the text of `counts`, `gaps` and `audit`. Most of these are compared with a
