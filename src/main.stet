@@ -88,7 +88,7 @@ fn run(command: Command) -> u8 {
   }
 }
 
-fn main() -> u8 {
+pub fn main() -> u8 {
   claim every run(_) returned exit_code { result == exit_code }
   claim if run failed _ { result == 2 }
 

@@ -1,24 +1,16 @@
-// These tests run the real main on a simulated machine.
+// These tests run the real main on a simulated computer.
 import codec
+import random
 import server/scenarios {
   CommandResult, becomes_true, check_all_or_nothing, check_concurrent, main_host, power_loss,
   read_file, run_command, set_disk_fault, start_command,
 }
-import random
 import ./model
 import ./samples { Sample }
-
-// Runs a test's commands on a machine that has an empty store in the folder s.
-fn with_store(scene: fn()) {
-  scenarios.run(main, autostart: false, files: [("in", "m 1 1 A 10\n")], () => {
-    expect run_command("feed s").exit_code == 0
-    scene()
-  })
+import ./end_to_end/scenes {
+  Past, back_up, kill_during_sync, log_bytes, log_paths, numbered, printed, reports_of_turn,
+  restore, views_of_store, with_no_store, with_past, with_store,
 }
-
-fn printed(stdout: Str) -> CommandResult { CommandResult { stdout } }
-
-fn log_bytes(path: Str) -> List<u8> { scenarios.read_file_bytes(path) else panic("there's no log") }
 
 test "feed answers each report, and remembers it in the next run" with scenarios {
   with_store(() => {
@@ -645,10 +637,6 @@ test "an input file that shrinks as it's read isn't taken to have ended" with sc
   })
 }
 
-fn numbered(count: Size, line: fn(Int) -> Text) -> Text {
-  List.filled_by(count, i => line(i + 1)).join("")
-}
-
 type Percent = Int where 0 <= it <= 100
 type Syncs = Int where 0 <= it <= 5
 
@@ -689,14 +677,6 @@ test "whatever is written over its input, a feed applies only the lines that it 
 }
 
 // A store that changes under a feed
-
-const log_paths: List<Text> = ["s/inbox.0", "s/inbox.1"]
-
-fn back_up() -> List<List<u8>> { log_paths.map(path => log_bytes(path)) }
-
-fn restore(backup: [List<u8>]) {
-  for at, path in log_paths { scenarios.write_file(path, backup[at]) }
-}
 
 type Mishap = restored | removed | swapped | cut | garbled
 
@@ -933,7 +913,7 @@ test "a ruined copy isn't shown as an empty store, and a feed says that it start
 }
 
 test "an empty store that a second feed finished creating survives a power cut" with scenarios {
-  scenarios.run(main, autostart: false, () => {
+  with_no_store(() => {
     _ = simulate(() => run_command("feed s"))
     expect run_command("feed s").exit_code == 0
     power_loss()
@@ -1028,20 +1008,6 @@ test "a log that an earlier version left with no mark opens, and is protected on
   })
 }
 
-type Past = fed | compacted | crashed
-
-fn with_past(past: Past, scene: fn()) {
-  with_store(() => {
-    match past {
-      :fed => expect run_command("feed s in").exit_code == 0
-      :compacted => expect run_command("feed s in --compact-after 0").exit_code == 0
-      :crashed => kill_during_sync("feed s", "m 1 1 A 10\n")
-    }
-
-    scene()
-  })
-}
-
 test "wherever in a sector its last record ends, a feed leaves nothing to recover" with scenarios {
   set_time_limit(120s)
   with_past(each(Past.all), () => {
@@ -1103,8 +1069,6 @@ const first_reports = "m 1 1 A 1\nm 1 4 A 2\n"
 
 const later_reports = "m 2 1 A 4\nm 1 2 A 8\nm 1 4 A 2\nn 1 3 B 16\nn 1 7 B 32\nn 2 2 B 64\n"
   + "m 1 6 C 256\nm 1 8 C 512\nm 1 7 C =1024\no 1 3 A 2048\no 1 2 emptied\no 1 1 B 4096\n"
-
-const views_of_store: List<Text> = ["counts s", "gaps s", "audit s"]
 
 test "whatever fails, a batch is saved whole or not at all" with scenarios {
   command = each("feed s", "feed s --compact-after 0")
@@ -1175,7 +1139,7 @@ fn answers_to(sent: [Sample], kept: Size) -> Text {
 }
 
 test "whatever fails, what was acknowledged is kept, and the counts match the gaps" with scenarios {
-  scenarios.run(main, autostart: false, () => {
+  with_no_store(() => {
     sent = stream()
     answers = simulate(() => feed_slowly(sent))
 
@@ -1312,23 +1276,6 @@ const small_log_feed = "feed s --compact-after 1000"
 // Leaves out the zeros that the log writes ahead of its records.
 fn log_size() -> Int {
   (log_bytes("s/inbox.0") + log_bytes("s/inbox.1")).count(byte => byte != 0)
-}
-
-// Returns 50 reports, which take about 500 bytes of the log. Each turn's follow on from the last's.
-fn reports_of_turn(turn: Int) -> Text {
-  List.filled_by(50, i => "m 1 {turn * 50 + i + 1} A 1\n").join("")
-}
-
-// Kills a feed after it has written these reports, and before their sync ends.
-fn kill_during_sync(command: Str, reports: Str) {
-  feeder = start_command(command)
-  scenarios.wait(1s)
-  set_disk_fault(:slow(1m))
-  feeder.type_text(reports)
-  scenarios.wait(1s)
-  feeder.signal(:kill)
-  set_disk_fault(:ok)
-  expect feeder.stdout() == ""
 }
 
 test "the log is still compacted if each crash is followed by a feed with no input" with scenarios {
