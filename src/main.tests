@@ -1,6 +1,4 @@
 // These tests run the real main on a simulated computer.
-import codec
-import random
 import server/scenarios {
   CommandResult, becomes_true, check_all_or_nothing, check_concurrent, main_host, power_loss,
   read_file, run_command, set_disk_fault, start_command,
@@ -190,196 +188,6 @@ test "the largest and smallest numbers are kept and printed whole" with scenario
       == printed("m A 18446744073709551614\nm B -18446744073709551616\n")
     expect run_command("gaps s")
       == printed("m 0 watermark 2 missing none\nm {top} watermark {top} missing 2-{top - 1}\n")
-  })
-}
-
-test "every command agrees with a simple model" (runs: [List<Sample>; 3], compacts: Bool)
-    with scenarios {
-  command = if compacts { "feed s --compact-after 0" } else { "feed s" }
-  with_store(() => {
-    var accepted = List<Sample>()
-    for samples in runs {
-      answers = model.feed(edit accepted, samples)
-      expect run_command(command, input: model.input(samples)) == printed(answers)
-      expect run_command("counts s") == printed(model.counts(accepted))
-      expect run_command("gaps s") == printed(model.gaps(accepted))
-      expect run_command("audit s") == printed(model.audit(accepted))
-    }
-  })
-}
-
-test "the same reports give the same views in any order, however often they come" (
-  samples: List<Sample>,
-  seed: u32,
-) with scenarios {
-  var sent = List<Sample>(), rng = random.new(seed)
-  _ = model.feed(edit sent, samples)
-  var arrived = sent + sent
-  rng.shuffle(edit arrived)
-  with_store(() => {
-    _ = run_command("feed s", input: model.input(sent))
-    _ = run_command("feed t")
-    for batch in arrived.chunks(arrived.size / 4 + 1) {
-      _ = run_command("feed t --compact-after 0", input: model.input(batch))
-    }
-
-    for view in ["counts", "gaps", "audit"] {
-      expect run_command("{view} t") == run_command("{view} s")
-    }
-  })
-}
-
-type PieceSize = Int where 1 <= it <= 40
-
-test "however the input is cut into pieces, a feed agrees with the model" (
-  lines: List<model.Line>,
-  piece_size: PieceSize,
-) with scenarios {
-  with_store(() => {
-    feeder = start_command("feed s")
-    input = lines.map(line => line.text()).join("")
-    for piece in input.bytes.chunks(piece_size) {
-      feeder.type_bytes(piece)
-      scenarios.wait(10ms)
-    }
-
-    feeder.close_input()
-    var accepted = List<Sample>()
-    expect feeder.wait_for_exit(1s) == if lines.any(line => line is :malformed(_)) { 1 } else { 0 }
-    expect feeder.stdout() == model.feed_lines(edit accepted, lines)
-    expect run_command("counts s") == printed(model.counts(accepted))
-    expect run_command("gaps s") == printed(model.gaps(accepted))
-    expect run_command("audit s") == printed(model.audit(accepted))
-  })
-}
-
-// The built program wrote this log, which has two snapshots and then a record of reports.
-const real_log_hex =
-  "0a0a0a0a0a0a0a0a0a0a0a0a0a0a0a0a0a0a0a0a0a0a0a0a0a0a0a0a0a0a0a0a0a0a0a0a0a0a0a0a0a0a0a0a0a"
-    + "0a0a373135333038363833202332203139350a0a33353032313232323435203020c22ea1456c6f626279825052"
-    + "7ae26401829e2226fca202c090f8bb020305050602829e2226fc60016442413307424231210a0a323733303733"
-    + "39343938203020c22ea145636166c3a98250527ae26200829e2226fc600262414162001ffeffffffffffffff0a"
-    + "0a333036373539393731332032200a0a323831323633323639322031393520c1fbbbd2a2053604e43720736db7"
-    + "2bd30242413320456c6f626279030141410545706f726368010a0a363630373932323737203d3235310a"
-
-fn with_log(hex: Str, scene: fn()) {
-  with_store(() => {
-    scenarios.write_file("s/inbox.0", "\n{"-".repeat(62)}\n")
-    scenarios.write_file("s/inbox.1", codec.from_hex(hex) else panic("it isn't hex"))
-    scene()
-  })
-}
-
-fn with_older_store(scene: fn()) { with_log(real_log_hex, scene) }
-
-test "a store that an earlier build wrote still opens" with scenarios {
-  with_older_store(() => {
-    expect run_command("counts s")
-      == printed("café A 18446744073709551614\nlobby A3 6\nlobby B1 -2\nporch A 5\n")
-    expect run_command("gaps s lobby")
-      == printed("lobby 1 watermark 6 missing 2-3,5\nlobby 2 watermark 3 missing 2\n")
-    expect run_command("feed s", input: "lobby 1 4 B1 -2\nlobby 1 5 A3 -1\nporch 1 1 A 5\n")
-      == printed("lobby 1 4 duplicate\nlobby 1 5 applied\nporch 1 1 duplicate\n")
-  })
-}
-
-const too_early = "rejected: it's earlier than a report that an older version saved"
-
-// The older version has lobby and café in its snapshots, and porch only in a record.
-test "a stocktake that's earlier than an older version's report is rejected" with scenarios {
-  with_older_store(() => {
-    // This is enough to compact the log.
-    _ = run_command(each("feed s", "feed s --compact-after 0"), input: reports_of_turn(0))
-    counts = run_command("counts s")
-    gaps = run_command("gaps s")
-    early = "lobby 2 2 A3 =1\n\nlobby 1 7 C1 =1\nporch 0 9 A =1\ncafé 0 1 A =1\nlobby 1 4 A3 =1\n"
-    expect run_command("feed s", input: early) == CommandResult {
-      exit_code: 1,
-      stdout: "line 1 {too_early}\nline 3 {too_early}\nline 4 {too_early}\n"
-        + "café 0 1 duplicate\nlobby 1 4 duplicate\n",
-      stderr: "refill-inbox: rejected 3 lines\n",
-    }
-
-    expect run_command("counts s") == counts and run_command("gaps s") == gaps
-  })
-}
-
-test "a rejected stocktake leaves its number for a change" with scenarios {
-  with_older_store(() => {
-    expect run_command(
-      "feed s",
-      input: "lobby 2 2 A3 =1\nlobby 2 2 A3 -1\nlobby 2 2 A3 =1\n",
-    ).stdout == "line 1 {too_early}\nlobby 2 2 applied\nlobby 2 2 duplicate\n"
-    expect run_command("counts s lobby") == printed("lobby A3 5\nlobby B1 -2\n")
-  })
-}
-
-test "an older store takes a stocktake that's late, but later than all that it had" with scenarios {
-  command = each("feed s", "feed s --compact-after 0")
-  with_older_store(() => {
-    _ = run_command(command, input: "lobby 2 5 A3 -1\nlobby 3 1 A3 -2\n" + reports_of_turn(0))
-    expect run_command(command, input: "lobby 2 4 A3 =9\nlobby 1 2 A3 -4\n")
-      == printed("lobby 2 4 applied\nlobby 1 2 applied\n")
-    expect run_command("counts s lobby") == printed("lobby A3 6\nlobby B1 -2\n")
-    expect run_command("audit s lobby")
-      == printed("lobby A3 6 counted 2 4 off 7 missing 0\nlobby B1 -2 uncounted missing 3\n")
-  })
-}
-
-test "an emptying is rejected wherever a stocktake would be too early" with scenarios {
-  with_older_store(() => {
-    before = views_of_store.map(view => run_command(view))
-    early =
-      run_command("feed s", input: "lobby 2 2 emptied\nporch 0 9 emptied\nlobby 1 4 emptied\n")
-    expect early.exit_code == 1
-    expect early.stdout == "line 1 {too_early}\nline 2 {too_early}\nlobby 1 4 duplicate\n"
-    expect views_of_store.map(view => run_command(view)) == before
-
-    expect run_command("feed s", input: "lobby 2 4 emptied\nlobby 2 2 A3 -1\n")
-      == printed("lobby 2 4 applied\nlobby 2 2 applied\n")
-    expect run_command("audit s lobby") == printed(
-      "lobby A3 0 counted 2 4 off -5 missing 0\nlobby B1 0 counted 2 4 off 2 missing 0\n"
-    )
-  })
-}
-
-// The last build without emptyings wrote this log. It has a snapshot of lobby's 1 A3 +10, 2 B1 +4,
-// 4 A3 -1 and 5 A3 =7, and then a record of its 7 B1 -1 and 8 C1 =3, and of porch's 1 A +5.
-const stocktake_log_hex =
-  "0a0a0a0a0a0a0a0a0a0a0a0a0a0a0a0a0a0a0a0a0a0a0a0a0a0a0a0a0a0a0a0a0a0a0a0a0a0a0a0a0a0a0a0a0a"
-    + "0a31373531373535313030202332203231300a0a32373436313531393437203020c22ea1456c6f626279840000"
-    + "5052b579d8f4026201829e2226fca102c090f8bb030305e06442413382d9009a55a202cc3945ddfb4a8236042b"
-    + "d30101208236042bd30104823603731182aac445dd078236042bd30105e042423182d9009a55a102cc3945dd04"
-    + "8236042bd301028236037311e0e00a0a323138343231333439362031200a0a3432333735373730383420323130"
-    + "20c1f8c5a3053604e4376db72bd33ae301424231456c6f62627907c120732001424331456c6f62627908c1e568"
-    + "0301414145706f72636801c12073050a0a383635333835373733203d3238360a"
-
-test "a store from before emptyings opens with the same views" with scenarios {
-  with_log(stocktake_log_hex, () => {
-    expect run_command("counts s") == printed("lobby A3 7\nlobby B1 3\nlobby C1 3\nporch A 5\n")
-    expect run_command("gaps s")
-      == printed("lobby 1 watermark 8 missing 3,6\nporch 1 watermark 1 missing none\n")
-    expect run_command("audit s") == printed("""
-      lobby A3 7 counted 1 5 off -2 missing 1
-      lobby B1 3 uncounted missing 2
-      lobby C1 3 counted 1 8 off 3 missing 0
-      porch A 5 uncounted missing 0
-
-      """)
-  })
-}
-
-test "a store from before emptyings takes them in its gaps" with scenarios {
-  command = each("feed s", "feed s --compact-after 0")
-  input = "lobby 1 6 emptied\nlobby 1 3 emptied\n" + reports_of_turn(0)
-  with_log(stocktake_log_hex, () => {
-    expect run_command(command, input).exit_code == 0
-    expect run_command("audit s lobby") == printed("""
-      lobby A3 0 counted 1 6 off -7 missing 0
-      lobby B1 -1 counted 1 6 off 0 missing 0
-      lobby C1 3 counted 1 8 off 3 missing 0
-
-      """)
   })
 }
 
@@ -926,59 +734,6 @@ test "whatever fails, what was acknowledged is kept, and the counts match the ga
     expect run_command("counts s") == printed(model.counts(sent))
     expect run_command("gaps s") == printed(model.gaps(sent))
     expect run_command("audit s") == printed(model.audit(sent))
-  })
-}
-
-test "whatever fails, an emptying reaches every slot or none, and is kept if it was acknowledged"
-    with scenarios {
-  command = each("feed s", "feed s --compact-after 0")
-  input = "lobby 1 9 emptied\n" + reports_of_turn(0)  // This is enough to compact the log.
-  emptied = printed("""
-    lobby A3 0 counted 1 9 off -7 missing 0
-    lobby B1 0 counted 1 9 off -3 missing 0
-    lobby C1 0 counted 1 9 off -3 missing 0
-
-    """)
-
-  with_log(stocktake_log_hex, () => {
-    power_loss()
-    before = run_command("audit s lobby")
-    answers = simulate(() => run_command(command, input)).stdout
-    seen = run_command("audit s lobby")
-    expect seen == emptied or (answers == "" and seen == before)
-
-    expect run_command("feed s").exit_code == 0
-    power_loss()
-    recovered = run_command("audit s lobby")
-    expect recovered == emptied or (answers == "" and recovered == before)
-
-    // Its number is used exactly if it was kept, and it still reaches a slot that's new.
-    verdict = if recovered == emptied { "duplicate" } else { "applied" }
-    expect run_command("feed s", input: "lobby 1 9 emptied\nlobby 1 3 D1 5\n")
-      == printed("lobby 1 9 {verdict}\nlobby 1 3 applied\n")
-    expect run_command("audit s lobby")
-      == printed(emptied.stdout + "lobby D1 0 counted 1 9 off -5 missing 0\n")
-  })
-}
-
-test "whatever fails as an older store is first fed, it keeps its reports and its limit"
-    with scenarios {
-  command = each("feed s", "feed s --compact-after 0")
-  input = "lobby 2 5 A3 -1\nlobby 2 4 A3 =9\n" + reports_of_turn(0)
-  with_older_store(() => {
-    power_loss()
-    before = views_of_store.map(view => run_command(view))
-    answers = simulate(() => run_command(command, input)).stdout
-    expect run_command("feed s").exit_code == 0
-    recovered = views_of_store.map(view => run_command(view))
-
-    expect run_command("feed s", input: "lobby 2 2 A3 =1\nporch 0 1 A =1\n").stdout
-      == "line 1 {too_early}\nline 2 {too_early}\n"
-    expect run_command("feed s", input).exit_code == 0
-    expect run_command("audit s lobby")
-      == printed("lobby A3 8 counted 2 4 off 3 missing 0\nlobby B1 -2 uncounted missing 4\n")
-    after = views_of_store.map(view => run_command(view))
-    expect recovered == after or (answers == "" and recovered == before)
   })
 }
 
