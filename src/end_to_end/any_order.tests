@@ -3,7 +3,7 @@ import random
 import server/scenarios { run_command, start_command }
 import ../model
 import ../samples { Sample }
-import ./scenes { printed, with_store }
+import ./scenes { model_views, printed, read_views, with_store }
 
 test "every command agrees with a simple model" (runs: [List<Sample>; 3], compacts: Bool)
     with scenarios {
@@ -13,9 +13,7 @@ test "every command agrees with a simple model" (runs: [List<Sample>; 3], compac
     for samples in runs {
       answers = model.feed(edit accepted, samples)
       expect run_command(command, input: model.input(samples)) == printed(answers)
-      expect run_command("counts s") == printed(model.counts(accepted))
-      expect run_command("gaps s") == printed(model.gaps(accepted))
-      expect run_command("audit s") == printed(model.audit(accepted))
+      expect read_views() == model_views(accepted)
     }
   })
 }
@@ -59,8 +57,6 @@ test "however the input is cut into pieces, a feed agrees with the model" (
     var accepted = List<Sample>()
     expect feeder.wait_for_exit(1s) == if lines.any(line => line is :malformed(_)) { 1 } else { 0 }
     expect feeder.stdout() == model.feed_lines(edit accepted, lines)
-    expect run_command("counts s") == printed(model.counts(accepted))
-    expect run_command("gaps s") == printed(model.gaps(accepted))
-    expect run_command("audit s") == printed(model.audit(accepted))
+    expect read_views() == model_views(accepted)
   })
 }

@@ -6,7 +6,8 @@ import server/scenarios {
 import ../model
 import ../samples { Sample }
 import ./scenes {
-  kill_during_sync, log_paths, printed, reports_of_turn, views_of_store, with_no_store, with_store,
+  kill_during_sync, log_paths, model_views, printed, read_views, reports_of_turn, view_commands,
+  with_no_store, with_store,
 }
 
 // Each change is a different power of two, so a count shows which reports are in it, and how often.
@@ -24,7 +25,7 @@ test "whatever fails, a batch is saved whole or not at all" with scenarios {
     check_all_or_nothing(
       command,
       input: later_reports,
-      reads: views_of_store,
+      reads: view_commands,
       ignored_files: log_paths,
     )
   })
@@ -46,7 +47,7 @@ test "two commands at once act as if one ran after the other" with scenarios {
     check_concurrent(
       first,
       second,
-      reads: views_of_store,
+      reads: view_commands,
       busy: ["another process is using"],
       first_input: later_reports,
       second_input: later_reports + "m 1 3 A 128\n",
@@ -93,24 +94,20 @@ test "whatever fails, what was acknowledged is kept, and the counts match the ga
 
     // A report that was written but never acknowledged may show here, until the power fails.
     possible = List.filled_by(sent.size - acknowledged + 1, i => copy sent[..acknowledged + i])
-    expect possible.map(kept => model.counts(kept)).has(run_command("counts s").stdout)
-    expect possible.map(kept => model.gaps(kept)).has(run_command("gaps s").stdout)
-    expect possible.map(kept => model.audit(kept)).has(run_command("audit s").stdout)
+    for at, view in read_views() {
+      expect possible.any(kept => model_views(kept)[at].stdout == view.stdout)
+    }
 
     // Once a feed has recovered the store, the counts, the gaps and the verdicts have to agree.
     expect run_command("feed s").exit_code == 0
-    counts = run_command("counts s")
-    kept = possible.first_where(reports => counts == printed(model.counts(reports)))
-      else panic("an acknowledged report was lost, or one was counted twice")
-    expect run_command("gaps s") == printed(model.gaps(kept))
-    expect run_command("audit s") == printed(model.audit(kept))
+    views = read_views()
+    kept = possible.first_where(reports => views == model_views(reports))
+      else panic("an acknowledged report was lost or counted twice, or the views disagree")
     expect run_command("feed s", input: model.input(sent)) == printed(answers_to(sent, kept.size))
 
     // Every report has now been acknowledged, if only as a duplicate.
     power_loss()
-    expect run_command("counts s") == printed(model.counts(sent))
-    expect run_command("gaps s") == printed(model.gaps(sent))
-    expect run_command("audit s") == printed(model.audit(sent))
+    expect read_views() == model_views(sent)
   })
 }
 
@@ -139,15 +136,8 @@ test "a report that's acknowledged as a duplicate after a crash survives a power
 test "a report that was never synced isn't acknowledged while there's no room to recover it"
     with scenarios {
   with_store(() => {
-    // The feed is killed after it has written the report, and before the sync ends.
-    feeder = start_command("feed s")
-    scenarios.wait(1s)
-    set_disk_fault(:slow(1m))
-    feeder.type_text("m 1 1 A 10\n")
-    scenarios.wait(1s)
-    feeder.signal(:kill)
+    kill_during_sync("feed s", "m 1 1 A 10\n")
     set_disk_fault(:full)
-    expect feeder.stdout() == ""
     expect run_command("counts s") == printed("m A 10\n")
 
     refused = run_command("feed s in")
@@ -186,8 +176,8 @@ test "whatever fails as a feed recovers and compacts, the counts and gaps are ke
   with_store(() => {
     _ = run_command("feed s", input: first_reports + later_reports)
     power_loss()
-    before = views_of_store.map(view => run_command(view))
+    before = read_views()
     _ = simulate(() => run_command("feed s --compact-after 0"))
-    expect views_of_store.map(view => run_command(view)) == before
+    expect read_views() == before
   })
 }

@@ -1,8 +1,7 @@
 // A store that holds less than a new one does, because it was cut short or never fully created.
 import server/scenarios { power_loss, run_command }
 import ./scenes {
-  Past, back_up, log_bytes, log_paths, printed, views_of_store, with_no_store, with_past,
-  with_store,
+  Past, back_up, log_bytes, log_paths, printed, view_commands, with_no_store, with_past, with_store,
 }
 
 const started_anew = "a new empty store was created"
@@ -12,14 +11,14 @@ test "a ruined copy isn't shown as an empty store, and a feed says that it start
   left = each("", "\n")
   with_store(() => {
     for path in log_paths { scenarios.write_file(path, left) }
-    for view in views_of_store {
+    for view in view_commands {
       refused = run_command(view)
       expect refused.exit_code == 2 and refused.stdout == ""
     }
 
     fed = run_command("feed s")
     expect fed.exit_code == 0 and fed.stdout == "" and fed.stderr.contains(started_anew)
-    for command in views_of_store + ["feed s"] { expect run_command(command) == printed("") }
+    for command in view_commands + ["feed s"] { expect run_command(command) == printed("") }
   })
 }
 

@@ -1,6 +1,8 @@
 // A feed that finishes normally leaves nothing to recover.
 import server/scenarios { main_host, run_command, set_disk_fault }
-import ./scenes { Past, back_up, log_bytes, numbered, printed, restore, with_past, with_store }
+import ./scenes {
+  Past, back_up, log_bytes, numbered, printed, restore, view_commands, with_past, with_store,
+}
 
 // Flips a bit in the last report for the slot A, and then puts it back.
 fn check_damage_is_refused() {
@@ -11,7 +13,7 @@ fn check_damage_is_refused() {
   }
 
   restore(damaged)
-  for command in ["counts s", "gaps s", "audit s", "feed s"] {
+  for command in view_commands + ["feed s"] {
     refused = run_command(command)
     expect refused.exit_code == 2 and refused.stdout == ""
   }

@@ -1,7 +1,7 @@
 // Stores that earlier versions wrote.
 import codec
 import server/scenarios { CommandResult, power_loss, run_command }
-import ./scenes { printed, reports_of_turn, views_of_store, with_store }
+import ./scenes { printed, read_views, reports_of_turn, with_store }
 
 // The built program wrote this log, which has two snapshots and then a record of reports.
 const real_log_hex =
@@ -78,12 +78,12 @@ test "an older store takes a stocktake that's late, but later than all that it h
 
 test "an emptying is rejected wherever a stocktake would be too early" with scenarios {
   with_older_store(() => {
-    before = views_of_store.map(view => run_command(view))
+    before = read_views()
     early =
       run_command("feed s", input: "lobby 2 2 emptied\nporch 0 9 emptied\nlobby 1 4 emptied\n")
     expect early.exit_code == 1
     expect early.stdout == "line 1 {too_early}\nline 2 {too_early}\nlobby 1 4 duplicate\n"
-    expect views_of_store.map(view => run_command(view)) == before
+    expect read_views() == before
 
     expect run_command("feed s", input: "lobby 2 4 emptied\nlobby 2 2 A3 -1\n")
       == printed("lobby 2 4 applied\nlobby 2 2 applied\n")
@@ -171,17 +171,17 @@ test "whatever fails as an older store is first fed, it keeps its reports and it
   input = "lobby 2 5 A3 -1\nlobby 2 4 A3 =9\n" + reports_of_turn(0)
   with_older_store(() => {
     power_loss()
-    before = views_of_store.map(view => run_command(view))
+    before = read_views()
     answers = simulate(() => run_command(command, input)).stdout
     expect run_command("feed s").exit_code == 0
-    recovered = views_of_store.map(view => run_command(view))
+    recovered = read_views()
 
     expect run_command("feed s", input: "lobby 2 2 A3 =1\nporch 0 1 A =1\n").stdout
       == "line 1 {too_early}\nline 2 {too_early}\n"
     expect run_command("feed s", input).exit_code == 0
     expect run_command("audit s lobby")
       == printed("lobby A3 8 counted 2 4 off 3 missing 0\nlobby B1 -2 uncounted missing 4\n")
-    after = views_of_store.map(view => run_command(view))
+    after = read_views()
     expect recovered == after or (answers == "" and recovered == before)
   })
 }

@@ -1,6 +1,8 @@
 // What the end-to-end tests share. They run the real main on a simulated computer.
 import server/scenarios { CommandResult, run_command, set_disk_fault, start_command }
 import ../main
+import ../model
+import ../samples { Sample }
 
 // Runs a test's commands on a computer that has no files.
 pub fn with_no_store(scene: fn()) { scenarios.run(main.main, autostart: false, scene) }
@@ -16,7 +18,14 @@ pub fn with_store(scene: fn()) {
 
 pub fn printed(stdout: Str) -> CommandResult { CommandResult { stdout } }
 
-pub const views_of_store: List<Text> = ["counts s", "gaps s", "audit s"]
+pub const view_commands: List<Text> = ["counts s", "gaps s", "audit s"]
+
+pub fn read_views() -> List<CommandResult> { view_commands.map(view => run_command(view)) }
+
+// What `read_views` should return for a store that has accepted these reports.
+pub fn model_views(accepted: [Sample]) -> List<CommandResult> {
+  [printed(model.counts(accepted)), printed(model.gaps(accepted)), printed(model.audit(accepted))]
+}
 
 pub fn numbered(count: Size, line: fn(Int) -> Text) -> Text {
   List.filled_by(count, i => line(i + 1)).join("")
