@@ -27,14 +27,13 @@ pub fn model_views(accepted: [Sample]) -> List<CommandResult> {
   [printed(model.counts(accepted)), printed(model.gaps(accepted)), printed(model.audit(accepted))]
 }
 
+// Joins the lines for the numbers from 1 to `count`.
 pub fn numbered(count: Size, line: fn(Int) -> Text) -> Text {
   List.filled_by(count, i => line(i + 1)).join("")
 }
 
 // Returns 50 reports, which take about 500 bytes of the log. Each turn's follow on from the last's.
-pub fn reports_of_turn(turn: Int) -> Text {
-  List.filled_by(50, i => "m 1 {turn * 50 + i + 1} A 1\n").join("")
-}
+pub fn reports_of_turn(turn: Int) -> Text { numbered(50, n => "m 1 {turn * 50 + n} A 1\n") }
 
 pub const log_paths: List<Text> = ["s/inbox.0", "s/inbox.1"]
 
