@@ -4,6 +4,11 @@ set -eu
 
 same() { [ "$1" = "$2" ] || { echo "expected '$2', but got '$1'"; exit 1; }; }
 
+is_small() {
+  size=$(cat "$1"/* | wc -c)
+  [ "$size" -lt 6000000 ] || { echo "the store $1 takes $size bytes"; exit 1; }
+}
+
 # A million gaps in one generation, made from the top down, and then filled in a scattered order.
 awk 'BEGIN { for (n = 2000000; n > 0; n -= 2) print "m 1", n, "A 3" }' > evens
 awk 'BEGIN { for (i = 0; i < 1000000; i++) print "m 1", i * 7919 % 1000000 * 2 + 1, "A -1" }' > odds
@@ -24,8 +29,7 @@ same "$("$PROGRAM" gaps fleet | grep -c 'watermark 50 missing none$')" 40000
 # With no gaps to remember, the files stay small however many reports have come.
 awk 'BEGIN { for (n = 1; n <= 2000000; n++) print "m 1", n, "A 1" }' | "$PROGRAM" feed steady > answers
 same "$("$PROGRAM" counts steady)" 'm A 2000000'
-size=$(cat steady/* | wc -c)
-[ "$size" -lt 6000000 ] || { echo "the store takes $size bytes"; exit 1; }
+is_small steady
 
 # That's so even if the reports come out of order, and some are stocktakes.
 awk 'BEGIN {
@@ -36,8 +40,7 @@ awk 'BEGIN {
 }' | "$PROGRAM" feed swapped > answers
 same "$("$PROGRAM" audit swapped | head -n 2)" 'm S0 7 counted 1 2000000 off -24 missing 0
 m S1 50000 uncounted missing 0'
-size=$(cat swapped/* | wc -c)
-[ "$size" -lt 6000000 ] || { echo "the store takes $size bytes"; exit 1; }
+is_small swapped
 
 # 200,000 slots are each counted between two gaps, and one slot then takes stock in every gap.
 awk 'BEGIN {
@@ -58,8 +61,7 @@ awk 'BEGIN {
 }' | "$PROGRAM" feed moved > answers
 same "$("$PROGRAM" audit moved | grep -v ' 0 counted 1 1999999 off 0 ')" 'm S0 3 counted 1 1999999 off 0 missing 0
 m S39 0 counted 1 1999999 off -3 missing 0'
-size=$(cat moved/* | wc -c)
-[ "$size" -lt 6000000 ] || { echo "the store takes $size bytes"; exit 1; }
+is_small moved
 
 # A long feed names each bad line, and still exits with 1 many batches after the last of them.
 awk 'BEGIN { for (n = 1; n <= 300000; n++) print "m 1", n, (n == 2 || n == 200000 ? "A" : "A 1") }' > mixed
