@@ -91,6 +91,9 @@ test "a missing input creates no store" with scenarios {
     expect run_command("feed t x")
       == CommandResult { exit_code: 2, stderr: "refill-inbox: \"x\": no such file or folder\n" }
     expect read_file("t/inbox.0") is none
+
+    refused = run_command("counts t")
+    expect refused.exit_code == 2 and refused.stdout == "" and refused.stderr.contains("no store")
   })
 }
 
@@ -149,5 +152,38 @@ test "the largest and smallest numbers are kept and printed whole" with scenario
       == printed("m A 18446744073709551614\nm B -18446744073709551616\n")
     expect run_command("gaps s")
       == printed("m 0 watermark 2 missing none\nm {top} watermark {top} missing 2-{top - 1}\n")
+  })
+}
+
+test "odd lines and numbers get their exact answers, over two feeds" with scenarios {
+  odd = "\u{feff}lobby 1 1 a3 +10\r\n\n  lobby\t01  +2 A3 =007 \r\nlobby\u{200b} 1 1 a3 +10\n"
+    + "lobby 1 3\u{c}A3 -1\nlobby 1 3 A10 0\nlobby 1 3 A3 -1\nlobby -1 4 A3 -1\n"
+    + "lobby 1 4 A3 1.5\nlobby 1 4 A3 -1"
+  bottom = Int.min_value()
+  with_store(() => {
+    first = run_command("feed s", input: odd)
+    expect first.exit_code == 1 and first.stderr == "refill-inbox: rejected 5 lines\n"
+    expect first.stdout == """
+      lobby 1 1 applied
+      lobby 1 2 applied
+      line 4 rejected: a name has a control character, an unusual space or an invisible character
+      line 5 rejected: it has a form feed or a stray carriage return in it
+      lobby 1 3 applied
+      lobby 1 3 duplicate
+      line 8 rejected: the generation must be a whole number from 0 to 2^63 - 1
+      line 9 rejected: the change must be a whole number from -2^63 to 2^63 - 1
+      line 10 rejected: it doesn't end with a newline, so it may have been cut short
+
+      """
+
+    scenarios.write_file("more", "lobby 1 4 A3 -12\nZoo 0 1 B {bottom}\nZoo 0 2 B {bottom}\n")
+    expect run_command("feed s more --compact-after 0")
+      == printed("lobby 1 4 applied\nZoo 0 1 applied\nZoo 0 2 applied\n")
+
+    // Names are compared and sorted byte by byte.
+    expect run_command("counts s")
+      == printed("Zoo B -18446744073709551616\nlobby A10 0\nlobby A3 -5\nlobby a3 10\n")
+    expect run_command("gaps s Lobby")
+      == CommandResult { exit_code: 2, stderr: "refill-inbox: no report has come from Lobby\n" }
   })
 }

@@ -241,3 +241,20 @@ test "an emptying lists no slot, but reaches one whose report comes after it" wi
       == printed("m A 0 counted 1 2 off -5 missing 0\nm B 2 counted 1 2 off 0 missing 0\n")
   })
 }
+
+test "an emptying outranks all of an earlier generation, whatever its numbers" with scenarios {
+  input = "hall 2 2 emptied\nhall 1 3 emptied\nhall 1 1 A +9\nhall 1 5 A +4\nhall 2 4 B +6\n"
+  with_store(() => {
+    expect run_command("feed s", input) == printed("""
+      hall 2 2 applied
+      hall 1 3 applied
+      hall 1 1 applied
+      hall 1 5 applied
+      hall 2 4 applied
+
+      """)
+
+    expect run_command("audit s")
+      == printed("hall A 0 counted 2 2 off -4 missing 1\nhall B 6 counted 2 2 off 0 missing 1\n")
+  })
+}
