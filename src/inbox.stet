@@ -1,8 +1,9 @@
 // The stock counts and the duplicate tracking, which only ever change together.
 import bytes { Bytes }
-import ./reports { Generation, Position, Report }
+import ./older_formats { MachineBeforeStocktakes }
+import ./reports { Position, Report }
 import ./slot { Slot, Stocktake, Stocktakes, Subtotal, Trackers, has_arrived, is_later }
-import ./tracker { Sequence, Tracker }
+import ./tracker { Tracker }
 
 // Trackers of old generations are kept for good, since a straggler can be any age.
 pub type Machine {
@@ -18,51 +19,20 @@ pub Machine is Bytes {
   is_saved = true
   version = 2
 
-  // The old snapshot doesn't say where a slot's changes were, so they all go at the very start,
-  // which is earlier than any stocktake that can be applied.
-  fn upgrade(take saved: MachineV1) -> Machine {
-    claim identical(result.trackers, (old saved).trackers)
-    claim every slot: Text {
-      result.slot(slot).stock() == ((old saved).counts.get(slot) else 0)
-    }
+  fn upgrade(take saved: MachineBeforeStocktakes) -> Machine {
+    claim (old saved).is_kept_by(result)
 
-    claim result.last_older == last_seen((old saved).trackers)
-
-    start = Position { generation: 0, sequence: 1 }
-    var slots = Map<Text, Slot>()
-    for name, count in saved.counts {
-      slots[name] = Slot.of(Subtotal { position: start, amount: count })
-    }
-
-    Machine { last_older: last_seen(saved.trackers), trackers: saved.trackers, slots }
+    saved.upgraded()
   }
 }
 
-fn last_seen(trackers: Trackers) -> Position? {
-  claim if result is some(position) { has_arrived(position, trackers) }
-  claim every position: Position {
-    if has_arrived(position, trackers) { not is_later(position, result) }
-  }
-
-  var last: Position? = none
-  for generation, tracker in trackers {
-    invariant every position: Position {
-      if has_arrived(position, trackers) and not _rest.has(position.generation) {
-        not is_later(position, last)
-      }
-    }
-
-    sequence = Sequence.of(tracker.watermark) else continue
-    position = Position { generation, sequence }
-    if is_later(position, last) { last = position }
-  }
-
-  last
+pub fn Machine.of(
+  take trackers: Trackers,
+  take slots: Map<Text, Slot>,
+  last_older: Position?,
+) -> Machine {
+  Machine { trackers, slots, last_older }
 }
-
-// A machine as it was saved before there were stocktakes.
-data MachineV1 { trackers: Map<Generation, Tracker> = Map(), counts: Map<Text, i128> = Map() }
-pub MachineV1 is Bytes
 
 pub type Inbox { pub readonly machines: Map<Text, Machine> = Map() }
 

@@ -32,13 +32,7 @@ test "a count can go below zero, and beyond 64 bits" {
   expect inbox.count("m", "A") == i128(Int.min_value()) * 3
 }
 
-test "an older snapshot's latest report is the watermark of its highest generation" {
-  var inbox = Inbox.new()
-  _ = inbox.apply_all([report("m 1 9 A 1"), report("m 3 2 A 1"), report("m 2 5 A 1")])
-  expect last_seen(inbox.machines["m"].trackers) == Position { generation: 3, sequence: 2 }
-}
-
-fn emptying(sequence: Sequence) -> Report {
+fn emptying(sequence: tracker.Sequence) -> Report {
   Report { machine: "m", generation: 1, sequence, effect: :emptied }
 }
 

@@ -1,6 +1,7 @@
 // A machine's report, and the line of text that it arrives as.
 import bytes { Bytes }
 import unicode
+import ./older_formats { ReportBeforeEmptyings }
 import ./tracker { Sequence }
 
 pub type Generation = Int where it >= 0
@@ -20,50 +21,7 @@ pub data Report { machine: Text, generation: Generation, sequence: Sequence, eff
 pub Report is Bytes {
   version = 2
 
-  fn upgrade(take saved: SlotReport) -> Report {
-    effect: Effect = match saved.effect {
-      :change(amount) => :change(saved.slot, amount)
-      :stocktake(quantity) => :stocktake(saved.slot, quantity)
-    }
-
-    Report {
-      machine: saved.machine,
-      generation: saved.generation,
-      sequence: saved.sequence,
-      effect,
-    }
-  }
-}
-
-// A report as it was saved once there were stocktakes, but no emptyings.
-data SlotReport {
-  machine: Text,
-  generation: Generation,
-  sequence: Sequence,
-  slot: Text,
-  effect: SlotEffect,
-}
-
-pub SlotReport is Bytes
-
-type SlotEffect = change(Int) | stocktake(Quantity)
-
-// A report as it was saved before there were stocktakes.
-pub data ReportV1 {
-  machine: Text,
-  generation: Generation,
-  sequence: Sequence,
-  slot: Text,
-  change: Int,
-}
-
-pub fn ReportV1.upgraded(self) -> Report {
-  Report {
-    machine: @machine,
-    generation: @generation,
-    sequence: @sequence,
-    effect: :change(@slot, @change),
-  }
+  fn upgrade(take saved: ReportBeforeEmptyings) -> Report { saved.upgraded() }
 }
 
 pub fn Report.position(self) -> Position {

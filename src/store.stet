@@ -10,7 +10,8 @@ import io
 import server/wal
 import ./inbox { Inbox, Machine, Verdict }
 import ./log_files { Digest, LogFiles, log_name }
-import ./reports { Report, ReportV1 }
+import ./older_formats { ReportBeforeStocktakes }
+import ./reports { Report }
 
 pub const default_compact_after = 4 << 20
 
@@ -18,11 +19,11 @@ pub const default_compact_after = 4 << 20
 type Record =
   | batch(List<Report>)
   | snapshot(name: Text, Machine)
-  | older_batch(List<ReportV1>)  // Only a version without stocktakes writes this.
+  | batch_before_stocktakes(List<ReportBeforeStocktakes>)  // This is read, but never written.
 
 Record is Bytes {
   is_saved = true
-  older_batch as "reports"
+  batch_before_stocktakes as "reports"
 }
 
 // Returns false if the record can't be understood.
@@ -31,7 +32,7 @@ fn replay(edit state: Inbox, record: [u8]) -> Bool {
     some(:batch(batch)) => {
       result and state.is_after(old state, batch) and state.has_same_last_older(old state)
     }
-    some(:older_batch(older)) => {
+    some(:batch_before_stocktakes(older)) => {
       batch = older.map(report => report.upgraded())
       result and state.is_after(old state, batch) and state.has_marked(old state, batch)
     }
@@ -53,7 +54,7 @@ fn replay(edit state: Inbox, record: [u8]) -> Bool {
       _ = state.apply_all(batch)
       true
     }
-    :older_batch(older) => {
+    :batch_before_stocktakes(older) => {
       batch = older.map(report => report.upgraded())
       _ = state.apply_all(batch)
       state.mark_as_older(batch)

@@ -102,10 +102,10 @@ test "a record of reports reads back as it was written" (batch: List<Report>) {
 test "the latest report that an older version saved is remembered through compaction" {
   var store = open("stock")
   older = [(2, 3), (1, 9), (2, 1)].map(((generation, sequence)) => {
-    ReportV1 { machine: "m", generation, sequence, slot: "A", change: 1 }
+    ReportBeforeStocktakes { machine: "m", generation, sequence, slot: "A", change: 1 }
   })
 
-  store.log.append(bytes.encode(Record.older_batch(older)))
+  store.log.append(bytes.encode(Record.batch_before_stocktakes(older)))
   store.end()
 
   var reopened = open("stock", compact_after: each(0, default_compact_after))
