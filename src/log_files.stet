@@ -9,13 +9,13 @@ import server/wal
 
 pub const log_name = "inbox"
 
-// The last step in creating a log is to write this much to its second file.
-const header_size = 64
+// The last step in creating a log is to write a line of dashes, of this size, to its second file.
+const new_spare_size = 64
 
 // True if a log has some of its files, but less than a new one has.
 pub fn is_incomplete(folder: Path) -> Bool {
   second = io.stat("{folder}/{log_name}.1") else return io.exists("{folder}/{log_name}.0")
-  second.size < header_size
+  second.size < new_spare_size
 }
 
 // A checksum of a series of records.
@@ -28,7 +28,7 @@ type Line =
   | start               // It begins a new log, or follows a compacted one's snapshots.
   | record              // It has a batch or a snapshot.
   | mark                // It says that the last record was synced. The next is written over it.
-  | other               // The file that isn't in use begins with a line of dashes.
+  | other               // The spare file, which isn't in use, begins with a line of dashes.
 
 fn Line.of(text: [u8]) -> Line {
   (_, some(rest)) = text.cut(' ') else return :other
@@ -38,17 +38,19 @@ fn Line.of(text: [u8]) -> Line {
   if body is some(bytes) and not bytes.is_empty() { :record } else { :start }
 }
 
-// A file as it was when it was last read. Its next record goes at the offset `end`.
+// A file as it was when it was last scanned. Its next record goes at the offset `end`.
 type LogFile { path: Path, stat: io.Stat, epoch: Int = 0, end: Int = 0, lacks_mark: Bool = false }
 
-fn LogFile.read(path: Path) -> LogFile {
+// Goes through all of a file's lines. It doesn't check or decode their records.
+fn LogFile.scan(path: Path) -> LogFile {
   file = io.open(path)
   var seen = LogFile { path, stat: file.stat() }
-  seen.read_on(file)
+  seen.scan_new_lines(file)
   seen
 }
 
-fn LogFile.read_on(edit self, file: io.File) {
+// Goes through just the lines after `end`, which have been added since the last scan.
+fn LogFile.scan_new_lines(edit self, file: io.File) {
   var reader = file.reader(at: @end)
   while reader.fill(1) > 0 and reader.buffered()[0] != 0 {
     start = reader.position()
@@ -78,9 +80,10 @@ fn LogFile.is_untouched(self) -> Bool {
 // `digest` is of the records that the files have to hold.
 pub type LogFiles { folder: Path, live: LogFile, spare: LogFile, digest: Digest }
 
-fn read(folder: Path) -> LogFiles {
+// Scans both files, and has server/wal read all of their records for the digest.
+fn LogFiles.survey(folder: Path) -> LogFiles {
   // These come first, so that a change while the records are read is noticed afterwards.
-  var live = LogFile.read("{folder}/{log_name}.0"), spare = LogFile.read("{folder}/{log_name}.1")
+  var live = LogFile.scan("{folder}/{log_name}.0"), spare = LogFile.scan("{folder}/{log_name}.1")
   if spare.epoch > live.epoch { swap(edit live, edit spare) }
 
   var digest = Digest {}
@@ -98,16 +101,17 @@ fn changed() -> error.Error {
 
 // Starts to watch a log that has just been opened.
 pub fn watch(folder: Path, replayed: Digest) -> LogFiles {
-  files = read(folder)
+  files = LogFiles.survey(folder)
   if files.digest != replayed { fail changed() }
   files
 }
 
-// Fails if a file has been replaced, even by a copy, since the log still has the old one open.
-fn LogFiles.reread(edit self, expected: [Digest]) {
+// Surveys the files again, and fails unless their records have one of these digests. It also fails
+// if a file has been replaced, even by a copy, since the log still has the old one open.
+fn LogFiles.verify_records(edit self, expected: [Digest]) {
   claim if succeeds { expected.has(@digest) and wal.read returned _ }
 
-  now = read(@folder)
+  now = LogFiles.survey(@folder)
   for stat in [now.live.stat, now.spare.stat] {
     if not stat.is_same_file(@live.stat) and not stat.is_same_file(@spare.stat) { fail changed() }
   }
@@ -125,17 +129,17 @@ fn LogFiles.are_untouched(self) -> Bool { @live.is_untouched() and @spare.is_unt
 pub fn LogFiles.check(edit self) {
   claim if succeeds { @digest == old @digest }
   claim if succeeds {
-    LogFiles.are_untouched returned true or LogFiles.reread returned _
+    LogFiles.are_untouched returned true or LogFiles.verify_records returned _
   }
 
-  if not @are_untouched() { @reread([@digest]) }
+  if not @are_untouched() { @verify_records([@digest]) }
 }
 
 // Fails unless the record that the log has just appended has reached the files.
 pub fn LogFiles.follow_append(edit self, record: [u8]) {
   file = io.open(@live.path)
   var grown = LogFile { ..@live, stat: file.stat() }
-  grown.read_on(file)
+  grown.scan_new_lines(file)
   if grown.end - @live.end < record.size or not grown.stat.is_same_file(@live.stat) {
     fail changed()
   }
@@ -145,4 +149,6 @@ pub fn LogFiles.follow_append(edit self, record: [u8]) {
 }
 
 // Fails unless the files hold the snapshots, or else their old records, if the compaction failed.
-pub fn LogFiles.follow_compaction(edit self, snapshots: Digest) { @reread([snapshots, @digest]) }
+pub fn LogFiles.follow_compaction(edit self, snapshots: Digest) {
+  @verify_records([snapshots, @digest])
+}
