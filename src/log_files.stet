@@ -1,22 +1,24 @@
-// Watches the two files of a store's log, for what server/wal doesn't report. It only reads them.
+// Opens a store's log, and watches its two files for what server/wal doesn't report.
 //
 // This is the one module that knows their layout. A file is a series of lines, and then zeros. Each
 // line has a newline at both ends and none inside it, and begins with a checksum and a space.
+import backoff
 import error
 import io
 import xxh
 import server/wal
 
-pub const log_name = "inbox"
+const log_name = "inbox"
 
 // The last step in creating a log is to write a line of dashes, of this size, to its second file.
 const new_spare_size = 64
 
-// True if a log has some of its files, but less than a new one has.
-pub fn is_incomplete(folder: Path) -> Bool {
-  second = io.stat("{folder}/{log_name}.1") else return io.exists("{folder}/{log_name}.0")
-  second.size < new_spare_size
-}
+// The log leaves out its mark if that would cross a 512-byte sector, or can't be written. Each
+// record gives it another try, and this many are always enough to reach the next sector.
+pub const tries_for_mark = 2
+
+fn first_file(folder: Path) -> Path { "{folder}/{log_name}.0" }
+fn second_file(folder: Path) -> Path { "{folder}/{log_name}.1" }
 
 // A checksum of a series of records.
 pub data Digest { hash: u64 = 0 }
@@ -83,7 +85,7 @@ pub type LogFiles { folder: Path, live: LogFile, spare: LogFile, digest: Digest 
 // Scans both files, and has server/wal read all of their records for the digest.
 fn LogFiles.survey(folder: Path) -> LogFiles {
   // These come first, so that a change while the records are read is noticed afterwards.
-  var live = LogFile.scan("{folder}/{log_name}.0"), spare = LogFile.scan("{folder}/{log_name}.1")
+  var live = LogFile.scan(first_file(folder)), spare = LogFile.scan(second_file(folder))
   if spare.epoch > live.epoch { swap(edit live, edit spare) }
 
   var digest = Digest {}
@@ -99,11 +101,76 @@ fn changed() -> error.Error {
   error.other("the store's files were replaced or overwritten while it was being fed")
 }
 
-// Starts to watch a log that has just been opened.
-pub fn watch(folder: Path, replayed: Digest) -> LogFiles {
+// True if a log has some of its files, but less than a new one has. If those hold no record,
+// server/wal takes them for a creation that was interrupted, but a ruined copy looks the same.
+fn is_cut_short(folder: Path) -> Bool {
+  second = io.stat(second_file(folder)) else return io.exists(first_file(folder))
+  second.size < new_spare_size
+}
+
+// Returns none if the log has no record.
+fn replay_once<State: Copy>(
+  folder: Path,
+  empty: State,
+  replay: fn(edit State, [u8]) -> Bool,
+) -> State? {
+  var state = copy empty, has_records = false
+  wal.read(folder, log_name, record => {
+    has_records = true
+    replay(edit state, record)
+  })
+
+  if has_records { state } else { none }
+}
+
+// Replays the log onto `empty`, without changing it or waiting for a writer. A read is busy if a
+// writer compacts the log meanwhile, or if the disk says so, which may never end.
+pub fn load<State: Copy + Owned>(
+  folder: Path,
+  take empty: State,
+  replay: fn(edit State, [u8]) -> Bool,
+) -> State {
+  replayed = backoff.retry(
+    () => replay_once(folder, empty, replay),
+    should_retry: e => e.cause is :busy,
+    max_attempts: 100,
+    first_delay: 1ms,
+    max_delay: 100ms,
+  ) catch error.Error { cause: :missing, .. } {
+    fail error.other("there's no store in {folder.display()}, or one of its files is missing")
+  }
+
+  if take replayed is some(state) { return state }
+  if is_cut_short(folder) {
+    fail error.other("the store in {folder.display()} was cut short, or never fully created")
+  }
+
+  empty
+}
+
+// Replays the log, and returns it open for writing, with a watch on its files. A log that's missing
+// or was cut short is created anew.
+pub fn open(folder: Path, replay: fn([u8]) -> Bool) -> (wal.BlockingLog, LogFiles) {
+  was_cut_short = is_cut_short(folder)  // Opening the log makes it whole.
+  var has_records = false, replayed = Digest {}
+  log = wal.open_blocking(folder, log_name, record => {
+    has_records = true
+    replayed.add(record)
+    replay(record)
+  })
+
+  if not has_records {
+    if was_cut_short {
+      Log.line("refill-inbox: the store's files were incomplete, so a new empty store was created")
+    }
+
+    // If the first feed was killed before this sync, a power cut could make the store look ruined.
+    io.sync(second_file(folder))
+  }
+
   files = LogFiles.survey(folder)
   if files.digest != replayed { fail changed() }
-  files
+  (log, files)
 }
 
 // Surveys the files again, and fails unless their records have one of these digests. It also fails

@@ -3,13 +3,11 @@
 // The counts and the tracking are never saved apart. Replaying a report updates both, a snapshot of
 // a machine holds both, and a record is replayed whole or not at all. So a crash can't leave them
 // disagreeing.
-import backoff
 import bytes { Bytes }
 import error
-import io
 import server/wal
 import ./inbox { Inbox, Machine, Verdict }
-import ./log_files { Digest, LogFiles, log_name }
+import ./log_files { Digest, LogFiles }
 import ./older_formats { ReportBeforeStocktakes }
 import ./reports { Report }
 
@@ -64,32 +62,8 @@ fn replay(edit state: Inbox, record: [u8]) -> Bool {
   }
 }
 
-fn read_once(folder: Path) -> Inbox {
-  var state = Inbox.new()
-  wal.read(folder, log_name, record => replay(edit state, record))
-  state
-}
-
-// Returns what the folder holds, without changing it or waiting for a writer. A read is busy if a
-// writer compacts the log meanwhile, or if the disk says so, which may never end.
-pub fn load(folder: Path) -> Inbox {
-  state = backoff.retry(
-    () => read_once(folder),
-    should_retry: e => e.cause is :busy,
-    max_attempts: 100,
-    first_delay: 1ms,
-    max_delay: 100ms,
-  ) catch error.Error { cause: :missing, .. } {
-    fail error.other("there's no store in {folder.display()}, or one of its files is missing")
-  }
-
-  // The log takes this for a creation that was interrupted, but a ruined copy looks the same.
-  if state.machines.is_empty() and log_files.is_incomplete(folder) {
-    fail error.other("the store in {folder.display()} was cut short, or never fully created")
-  }
-
-  state
-}
+// Returns what the folder holds, without changing it or waiting for a writer.
+pub fn load(folder: Path) -> Inbox { log_files.load(folder, Inbox.new(), replay) }
 
 pub unique type Store { state: Inbox, log: wal.BlockingLog, files: LogFiles }
 
@@ -97,24 +71,10 @@ pub unique type Store { state: Inbox, log: wal.BlockingLog, files: LogFiles }
 // The log is compacted once it has grown by `compact_after` bytes, or by the size of its snapshots
 // if that's more.
 pub fn open(folder: Path, compact_after: Size = default_compact_after) -> Store {
-  was_incomplete = log_files.is_incomplete(folder)
-  var state = Inbox.new(), replayed = Digest {}
-  var log = wal.open_blocking(folder, log_name, record => {
-    replayed.add(record)
-    replay(edit state, record)
-  })
-
-  if state.machines.is_empty() {
-    if was_incomplete {
-      Log.line("refill-inbox: the store's files were incomplete, so a new empty store was created")
-    }
-
-    // If the first feed was killed before this sync, a power cut could make the store look ruined.
-    io.sync("{folder}/{log_name}.1")
-  }
-
+  var state = Inbox.new()
+  var (log, files) = log_files.open(folder, record => replay(edit state, record))
   log.set_checkpoint_size(compact_after)
-  Store { state, log, files: log_files.watch(folder, replayed) }
+  Store { state, log, files }
 }
 
 fn Store.append(edit self, record: [u8]) {
@@ -128,13 +88,12 @@ fn Store.repair(edit self) {
   }
 }
 
-// A log with no mark after its last record is taken to have crashed. But the log leaves the mark
-// out if it would cross a 512-byte sector, or can't be written. An empty batch gives it another
-// try, and two are always enough to reach the next sector.
+// A log with no mark after its last record is taken to have crashed. If the log has left the mark
+// out, an empty batch gives it another try.
 fn Store.ensure_mark(edit self) {
   claim if succeeds { not @files.lacks_mark() }
 
-  for _ in 0..2 {
+  for _ in 0..log_files.tries_for_mark {
     if @files.lacks_mark() { @append(bytes.encode(Record.batch([]))) }
   }
 

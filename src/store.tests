@@ -50,9 +50,8 @@ test "compaction keeps the log small, and keeps the counts and the gaps" {
   }
 
   store.end()
-  var records = 0
-  wal.read("stock", log_name, _ => {
-    records += 1
+  records = log_files.load("stock", 0, (edit count, _) => {
+    count += 1
     true
   })
 
