@@ -7,7 +7,7 @@ import ./store { Store }
 // A line that isn't blank. A report is named by its position in the batch.
 type Line = report(number: Size, at: Size) | rejected(number: Size, Problem)
 
-const too_early = "it's earlier than a report that an older version saved"
+const before_cutoff = "it's earlier than a report that an older version saved"
 
 type Feed { lines_read: Size = 0, rejected: Size = 0 }
 
@@ -26,7 +26,7 @@ fn Feed.handle(edit self, edit target: Store, text: [u8]) {
   claim @rejected >= old @rejected
   claim (@rejected > old @rejected)
     == (reports.parse failed _
-      or any Store.receive(_, _) returned verdicts { verdicts.has(:too_early) })
+      or any Store.receive(_, _) returned verdicts { verdicts.has(:before_cutoff) })
 
   // The store gets every report that was read, and nothing from a line that was rejected.
   claim before Store.receive(_, batch) {
@@ -62,12 +62,12 @@ fn Feed.handle(edit self, edit target: Store, text: [u8]) {
   }
 
   verdicts = target.receive(batch)
-  @rejected += verdicts.count(verdict => verdict is :too_early)
+  @rejected += verdicts.count(verdict => verdict is :before_cutoff)
   var answers = ""
   for line in lines {
     match line {
-      :report(number, at) if verdicts[at] is :too_early => {
-        answers.add("line {number} rejected: {too_early}\n")
+      :report(number, at) if verdicts[at] is :before_cutoff => {
+        answers.add("line {number} rejected: {before_cutoff}\n")
       }
       // The verdict comes last, so that an answer that's cut short can't pass for another report's.
       :report(_, at) => {
@@ -91,7 +91,7 @@ pub fn run(edit target: Store, take source: Input) -> Size {
   claim if succeeds {
     (result > 0)
       == (reports.parse failed _
-        or any Store.receive(_, _) returned verdicts { verdicts.has(:too_early) })
+        or any Store.receive(_, _) returned verdicts { verdicts.has(:before_cutoff) })
   }
 
   // A feed may be stopped while it waits, so it never waits with a compaction still to try.

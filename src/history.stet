@@ -89,7 +89,7 @@ pub proof fn counts_follow_the_reports(state: Inbox, received: [Report], name: T
 }
 
 proof fn first_copies_join(start: Inbox, middle: Inbox, first: [Report], second: [Report]) {
-  require middle.is_after(start, first) and middle.has_same_last_older(start)
+  require middle.is_after(start, first) and middle.has_same_cutoffs(start)
   claim start.first_copies(first + second)
     == start.first_copies(first) + middle.first_copies(second)
 
@@ -121,7 +121,7 @@ pub proof fn steps_add_up(
   first: [Report],
   second: [Report],
 ) {
-  require middle.is_after(start, first) and middle.has_same_last_older(start)
+  require middle.is_after(start, first) and middle.has_same_cutoffs(start)
   require end.is_after(middle, second)
   claim end.is_after(start, first + second)
 

@@ -9,8 +9,9 @@ import ./tracker { Tracker }
 pub type Machine {
   pub readonly trackers: Trackers = Map(),
   pub readonly slots: Map<Text, Slot> = Map(),
-  // The latest report that a version without stocktakes saved. It kept no history up to there.
-  pub readonly last_older: Position? = none,
+  // The latest report that a version without stocktakes saved. It kept no history up to there, so
+  // an earlier stocktake or emptying can't be applied.
+  pub readonly cutoff: Position? = none,
   // The last two emptyings. A new slot starts with them, since its reports may have been delayed.
   pub readonly emptyings: Stocktakes = Stocktakes {},
 }
@@ -18,6 +19,7 @@ pub type Machine {
 pub Machine is Bytes {
   is_saved = true
   version = 2
+  cutoff as "last_older"
 
   fn upgrade(take saved: MachineBeforeStocktakes) -> Machine {
     claim (old saved).is_kept_by(result)
@@ -29,14 +31,14 @@ pub Machine is Bytes {
 pub fn Machine.of(
   take trackers: Trackers,
   take slots: Map<Text, Slot>,
-  last_older: Position?,
+  cutoff: Position?,
 ) -> Machine {
-  Machine { trackers, slots, last_older }
+  Machine { trackers, slots, cutoff }
 }
 
 pub type Inbox { pub readonly machines: Map<Text, Machine> = Map() }
 
-pub type Verdict = applied | duplicate | too_early
+pub type Verdict = applied | duplicate | before_cutoff
 
 pub spec fn is_same_report(a: Report, b: Report) -> Bool {
   a.machine == b.machine and a.generation == b.generation and a.sequence == b.sequence
@@ -55,9 +57,9 @@ pub spec fn Inbox.has_seen(self, report: Report) -> Bool {
   @machine(report.machine).has_seen(report)
 }
 
-pub spec fn Inbox.is_too_early(self, report: Report) -> Bool {
+pub spec fn Inbox.is_before_cutoff(self, report: Report) -> Bool {
   report.effect is :stocktake(_, _) | :emptied
-    and @machine(report.machine).last_older is some(older)
+    and @machine(report.machine).cutoff is some(older)
     and report.position() < older
 }
 
@@ -65,8 +67,8 @@ pub spec fn Inbox.is_boundary(self, name: Text, slot: Text, point: Position?) ->
   @slot(name, slot).is_boundary(point, @machine(name).trackers)
 }
 
-pub spec fn Inbox.has_same_last_older(self, start: Inbox) -> Bool {
-  every name: Text { @machine(name).last_older == start.machine(name).last_older }
+pub spec fn Inbox.has_same_cutoffs(self, start: Inbox) -> Bool {
+  every name: Text { @machine(name).cutoff == start.machine(name).cutoff }
 }
 
 // What `report` adds to the changes of a slot that are later than `point`.
@@ -98,7 +100,7 @@ spec fn names_slot(report: Report, name: Text, slot: Text) -> Bool {
 
 pub fn Inbox.new() -> Inbox {
   claim every report: Report {
-    not result.has_seen(report) and not result.is_too_early(report)
+    not result.has_seen(report) and not result.is_before_cutoff(report)
   }
 
   claim every name: Text, slot: Text { result.stock(name, slot) == 0 }
@@ -115,12 +117,12 @@ pub fn Inbox.is_new(self, report: Report) -> Bool {
 }
 
 // True of a stocktake or an emptying whose later changes may be in an older version's count.
-pub fn Inbox.lacks_history_for(self, report: Report) -> Bool {
-  claim result == @is_too_early(report)
+pub fn Inbox.cuts_off(self, report: Report) -> Bool {
+  claim result == @is_before_cutoff(report)
 
   if report.effect is :change(_, _) { return false }
   machine = @machines.get(report.machine) else return false
-  machine.last_older is some(older) and report.position() < older
+  machine.cutoff is some(older) and report.position() < older
 }
 
 fn Machine.empty(edit self, position: Position) {
@@ -139,8 +141,8 @@ fn Machine.empty(edit self, position: Position) {
 pub fn Inbox.apply(edit self, report: Report) -> Verdict {
   claim (result is :duplicate) == (old self).has_seen(report)
   claim (result is :applied) == (old self).accepts(report)
-  claim if result is :too_early { identical(self, old self) }
-  claim @has_same_last_older(old self)
+  claim if result is :before_cutoff { identical(self, old self) }
+  claim @has_same_cutoffs(old self)
 
   // A point never becomes a boundary, so what was joined never has to be taken apart.
   claim every name: Text, slot: Text, point: Position? {
@@ -195,7 +197,7 @@ pub fn Inbox.apply(edit self, report: Report) -> Verdict {
     every name: Text, slot: Text { identical(@slot(name, slot), (old self).slot(name, slot)) }
   }
 
-  if @lacks_history_for(report) and @is_new(report) { return :too_early }
+  if @cuts_off(report) and @is_new(report) { return :before_cutoff }
   edit machine = @machines.get_or_insert(report.machine, Machine {})
   edit tracker = machine.trackers.get_or_insert(report.generation, Tracker.new())
   if not tracker.admit(report.sequence) { return :duplicate }
@@ -217,7 +219,7 @@ pub fn Inbox.apply(edit self, report: Report) -> Verdict {
 }
 
 pub spec fn Inbox.accepts(self, report: Report) -> Bool {
-  not @has_seen(report) and not @is_too_early(report)
+  not @has_seen(report) and not @is_before_cutoff(report)
 }
 
 // True if this inbox will have seen `report` once `batch` has arrived.
@@ -280,14 +282,14 @@ pub proof fn only_new_reports_matter(start: Inbox, batch: [Report]) {
 }
 
 // True if each report is called a duplicate exactly when it's in `start` or was applied earlier in
-// `batch`, and each of the rest is applied unless it's too early.
+// `batch`, and each of the rest is applied unless it's before its machine's cutoff.
 pub spec fn are_right(verdicts: [Verdict], start: Inbox, batch: [Report]) -> Bool {
   verdicts.size == batch.size and every at, report in batch {
     verdicts[at]
       == if start.will_have_seen(report, batch[..at]) {
         Verdict.duplicate
-      } else if start.is_too_early(report) {
-        Verdict.too_early
+      } else if start.is_before_cutoff(report) {
+        Verdict.before_cutoff
       } else {
         Verdict.applied
       }
@@ -298,7 +300,7 @@ pub spec fn are_right(verdicts: [Verdict], start: Inbox, batch: [Report]) -> Boo
 pub fn Inbox.apply_all(edit self, batch: [Report]) -> List<Verdict> {
   claim are_right(result, old self, batch)
   claim @is_after(old self, batch)
-  claim @has_same_last_older(old self)
+  claim @has_same_cutoffs(old self)
 
   // Sending reports again never moves a count.
   claim if every report in batch { (old self).has_seen(report) } {
@@ -310,7 +312,7 @@ pub fn Inbox.apply_all(edit self, batch: [Report]) -> List<Verdict> {
     // The prover can find these two by itself, but only after a long search.
     invariant are_right(verdicts, old self, batch[..at])
     invariant @is_after(old self, batch[..at])
-    invariant @has_same_last_older(old self)
+    invariant @has_same_cutoffs(old self)
 
     verdicts.push(@apply(report))
   }
@@ -318,41 +320,40 @@ pub fn Inbox.apply_all(edit self, batch: [Report]) -> List<Verdict> {
   verdicts
 }
 
-// True if each machine's `last_older` is the latest of its own in `start` and its reports in
-// `batch`.
-pub spec fn Inbox.has_marked(self, start: Inbox, batch: [Report]) -> Bool {
+// True if each machine's cutoff is the latest of its own in `start` and its reports in `batch`.
+pub spec fn Inbox.has_raised_cutoffs(self, start: Inbox, batch: [Report]) -> Bool {
   covers_batch = every report in batch {
-    not is_later(report.position(), @machine(report.machine).last_older)
+    not is_later(report.position(), @machine(report.machine).cutoff)
   }
 
   covers_batch and every name: Text {
-    mark = @machine(name).last_older
-    before = start.machine(name).last_older
-    mark == before or any report in batch {
-      report.machine == name and mark == report.position() and is_later(report.position(), before)
+    cutoff = @machine(name).cutoff
+    before = start.machine(name).cutoff
+    cutoff == before or any report in batch {
+      report.machine == name and cutoff == report.position() and is_later(report.position(), before)
     }
   }
 }
 
 // Records that a version without stocktakes saved these reports, which have been applied.
-pub fn Inbox.mark_as_older(edit self, batch: [Report]) {
+pub fn Inbox.raise_cutoffs(edit self, batch: [Report]) {
   claim every name: Text {
     identical(@machine(name).trackers, (old self).machine(name).trackers)
       and identical(@machine(name).slots, (old self).machine(name).slots)
       and @machine(name).emptyings == (old self).machine(name).emptyings
   }
 
-  claim @has_marked(old self, batch)
+  claim @has_raised_cutoffs(old self, batch)
 
   for report in batch {
     edit machine = @machines.get(report.machine) else panic("the report has been applied")
-    if is_later(report.position(), machine.last_older) { machine.last_older = report.position() }
+    if is_later(report.position(), machine.cutoff) { machine.cutoff = report.position() }
   }
 }
 
 spec fn Machine.stands_for(self, start: Machine) -> Bool {
   identical(@trackers, start.trackers)
-    and @last_older == start.last_older
+    and @cutoff == start.cutoff
     and @slots.keys() == start.slots.keys()
     and every slot: Text { @slot(slot).stands_for(start.slot(slot), @trackers) }
 }
@@ -370,7 +371,7 @@ pub spec fn Inbox.stands_for(self, start: Inbox) -> Bool {
       and @machine(name).slots.keys() == start.machine(name).slots.keys()
   }
 
-  has_same_names and @is_after(start, []) and @has_same_last_older(start)
+  has_same_names and @is_after(start, []) and @has_same_cutoffs(start)
 }
 
 // Frees the room that was kept for gaps which have since been filled.

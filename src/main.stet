@@ -49,7 +49,7 @@ fn feed_store(folder: Path, file: Path?, options: FeedOptions) -> u8 {
   claim if succeeds { feed.run returned _ }
   claim if succeeds {
     is_any_rejected = reports.parse failed _
-      or any store.Store.receive(_, _) returned verdicts { verdicts.has(:too_early) }
+      or any store.Store.receive(_, _) returned verdicts { verdicts.has(:before_cutoff) }
     result == if is_any_rejected { 1 } else { 0 }
   }
 

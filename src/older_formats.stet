@@ -8,7 +8,7 @@
 // Each old type has an `upgraded`, which gives today's type in one step. The decoder calls that by
 // way of the `upgrade` of Report or of Machine, whose `version = 2` counts the layouts of that one
 // type, and not the versions above. A batch from before stocktakes is the exception. It's a case of
-// its own in the store's Record, since replaying it has to do more than apply its reports.
+// its own in the store's Record, since replaying it also raises each machine's cutoff.
 import bytes { Bytes }
 import ./inbox { Machine }
 import ./reports { Effect, Generation, Position, Quantity, Report }
@@ -50,14 +50,14 @@ pub fn MachineBeforeStocktakes.upgraded(take self) -> Machine {
     slots[name] = Slot.of(Subtotal { position: start, amount: count })
   }
 
-  last_older = last_seen(@trackers)
-  Machine.of(@trackers, slots, last_older)
+  cutoff = last_seen(@trackers)
+  Machine.of(@trackers, slots, cutoff)
 }
 
-// True if `machine` has this snapshot's gaps and counts, and has no history up to its last report.
+// True if `machine` has this snapshot's gaps and counts, and its last report for a cutoff.
 pub spec fn MachineBeforeStocktakes.is_kept_by(self, machine: Machine) -> Bool {
   identical(machine.trackers, @trackers)
-    and machine.last_older == last_seen(@trackers)
+    and machine.cutoff == last_seen(@trackers)
     and every slot: Text { machine.slot(slot).stock() == (@counts.get(slot) else 0) }
 }
 

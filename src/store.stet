@@ -28,11 +28,11 @@ Record is Bytes {
 fn replay(edit state: Inbox, record: [u8]) -> Bool {
   claim match bytes.try_decode<Record>(record) {
     some(:batch(batch)) => {
-      result and state.is_after(old state, batch) and state.has_same_last_older(old state)
+      result and state.is_after(old state, batch) and state.has_same_cutoffs(old state)
     }
     some(:batch_before_stocktakes(older)) => {
       batch = older.map(report => report.upgraded())
-      result and state.is_after(old state, batch) and state.has_marked(old state, batch)
+      result and state.is_after(old state, batch) and state.has_raised_cutoffs(old state, batch)
     }
     some(:snapshot(name, machine)) => {
       if (old state).machines.has(name) {
@@ -55,7 +55,7 @@ fn replay(edit state: Inbox, record: [u8]) -> Bool {
     :batch_before_stocktakes(older) => {
       batch = older.map(report => report.upgraded())
       _ = state.apply_all(batch)
-      state.mark_as_older(batch)
+      state.raise_cutoffs(batch)
       true
     }
     :snapshot(name, machine) => state.restore(name, machine)
@@ -109,7 +109,7 @@ pub fn Store.receive(edit self, batch: [Report]) -> List<Verdict> {
   claim if succeeds {
     every report in batch {
       (old @state).has_seen(report)
-        or (old @state).is_too_early(report)
+        or (old @state).is_before_cutoff(report)
         or any wal.BlockingLog.append(_, record) returned _ { holds(record, report) }
     }
   }
@@ -129,7 +129,7 @@ pub fn Store.receive(edit self, batch: [Report]) -> List<Verdict> {
   // A new report is answered `applied` and changes its slot, and a repeat does neither.
   claim if succeeds { inbox.are_right(result, old @state, batch) }
   claim if succeeds { @state.is_after(old @state, batch) }
-  claim @state.has_same_last_older(old @state)
+  claim @state.has_same_cutoffs(old @state)
 
   // Replaying that record adds what was added in memory, although it leaves out the old reports.
   claim if succeeds { @state.is_after(old @state, (old @state).new_in(batch)) } by {
@@ -154,7 +154,7 @@ pub fn Store.receive(edit self, batch: [Report]) -> List<Verdict> {
 
   @repair()
   @files.check()
-  fresh = batch.filter(report => @state.is_new(report) and not @state.lacks_history_for(report))
+  fresh = batch.filter(report => @state.is_new(report) and not @state.cuts_off(report))
   if not fresh.is_empty() {
     @append(bytes.encode(Record.batch(fresh)))
     @ensure_mark()

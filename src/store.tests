@@ -111,12 +111,12 @@ test "the latest report that an older version saved is remembered through compac
   _ = reopened.receive([report("m 3 1 A 1"), report("n 1 1 A 1")])
   reopened.compact_if_due()
   machines = load("stock").machines
-  expect machines["m"].last_older == reports.Position { generation: 2, sequence: 3 }
-  expect machines["n"].last_older is none
+  expect machines["m"].cutoff == reports.Position { generation: 2, sequence: 3 }
+  expect machines["n"].cutoff is none
 
   // A stocktake that's rejected takes no room on the disk.
   files = copy Fs.files
-  expect reopened.receive([report("m 2 2 A =1")]) == [:too_early]
+  expect reopened.receive([report("m 2 2 A =1")]) == [:before_cutoff]
   expect Fs.files == files
 }
 

@@ -59,7 +59,7 @@ test "a store that an earlier build wrote still opens" with scenarios {
   })
 }
 
-const too_early = "rejected: it's earlier than a report that an older version saved"
+const before_cutoff = "rejected: it's earlier than a report that an older version saved"
 
 test "a stocktake that's earlier than an older version's report is rejected" with scenarios {
   with_store_before_stocktakes(() => {
@@ -69,7 +69,7 @@ test "a stocktake that's earlier than an older version's report is rejected" wit
     early = "lobby 2 2 A3 =1\n\nlobby 1 7 C1 =1\nporch 0 9 A =1\ncafé 0 1 A =1\nlobby 1 4 A3 =1\n"
     expect run_command("feed s", input: early) == CommandResult {
       exit_code: 1,
-      stdout: "line 1 {too_early}\nline 3 {too_early}\nline 4 {too_early}\n"
+      stdout: "line 1 {before_cutoff}\nline 3 {before_cutoff}\nline 4 {before_cutoff}\n"
         + "café 0 1 duplicate\nlobby 1 4 duplicate\n",
       stderr: "refill-inbox: rejected 3 lines\n",
     }
@@ -83,7 +83,7 @@ test "a rejected stocktake leaves its number for a change" with scenarios {
     expect run_command(
       "feed s",
       input: "lobby 2 2 A3 =1\nlobby 2 2 A3 -1\nlobby 2 2 A3 =1\n",
-    ).stdout == "line 1 {too_early}\nlobby 2 2 applied\nlobby 2 2 duplicate\n"
+    ).stdout == "line 1 {before_cutoff}\nlobby 2 2 applied\nlobby 2 2 duplicate\n"
     expect run_command("counts s lobby") == printed("lobby A3 5\nlobby B1 -2\n")
   })
 }
@@ -106,7 +106,7 @@ test "an emptying is rejected wherever a stocktake would be too early" with scen
     early =
       run_command("feed s", input: "lobby 2 2 emptied\nporch 0 9 emptied\nlobby 1 4 emptied\n")
     expect early.exit_code == 1
-    expect early.stdout == "line 1 {too_early}\nline 2 {too_early}\nlobby 1 4 duplicate\n"
+    expect early.stdout == "line 1 {before_cutoff}\nline 2 {before_cutoff}\nlobby 1 4 duplicate\n"
     expect read_views() == before
 
     expect run_command("feed s", input: "lobby 2 4 emptied\nlobby 2 2 A3 -1\n")
@@ -117,7 +117,7 @@ test "an emptying is rejected wherever a stocktake would be too early" with scen
   })
 }
 
-test "whatever fails as an older store is first fed, it keeps its reports and its limit"
+test "whatever fails as an older store is first fed, it keeps its reports and its cutoff"
     with scenarios {
   command = each("feed s", "feed s --compact-after 0")
   input = "lobby 2 5 A3 -1\nlobby 2 4 A3 =9\n" + padding_to_compact()
@@ -129,7 +129,7 @@ test "whatever fails as an older store is first fed, it keeps its reports and it
     recovered = read_views()
 
     expect run_command("feed s", input: "lobby 2 2 A3 =1\nporch 0 1 A =1\n").stdout
-      == "line 1 {too_early}\nline 2 {too_early}\n"
+      == "line 1 {before_cutoff}\nline 2 {before_cutoff}\n"
     expect run_command("feed s", input).exit_code == 0
     expect run_command("audit s lobby")
       == printed("lobby A3 8 counted 2 4 off 3 missing 0\nlobby B1 -2 uncounted missing 4\n")
