@@ -1,40 +1,7 @@
-// The stock counts and the duplicate tracking, which only ever change together.
-import bytes { Bytes }
-import ./older_formats { MachineBeforeStocktakes }
+// All of the machines, and the verdict that each report gets.
+import ./machine { Machine }
 import ./reports { Position, Report }
-import ./slot { Slot, Stocktake, Stocktakes, Subtotal, Trackers, has_arrived, is_later }
-import ./tracker { Tracker }
-
-// Trackers of old generations are kept for good, since a straggler can be any age.
-pub type Machine {
-  pub readonly trackers: Trackers = Map(),
-  pub readonly slots: Map<Text, Slot> = Map(),
-  // The latest report that a version without stocktakes saved. It kept no history up to there, so
-  // an earlier stocktake or emptying can't be applied.
-  pub readonly cutoff: Position? = none,
-  // The last two emptyings. A new slot starts with them, since its reports may have been delayed.
-  pub readonly emptyings: Stocktakes = Stocktakes {},
-}
-
-pub Machine is Bytes {
-  is_saved = true
-  version = 2
-  cutoff as "last_older"
-
-  fn upgrade(take saved: MachineBeforeStocktakes) -> Machine {
-    claim (old saved).is_kept_by(result)
-
-    saved.upgraded()
-  }
-}
-
-pub fn Machine.of(
-  take trackers: Trackers,
-  take slots: Map<Text, Slot>,
-  cutoff: Position?,
-) -> Machine {
-  Machine { trackers, slots, cutoff }
-}
+import ./slot { Slot, Stocktake, Stocktakes, is_later }
 
 pub type Inbox { pub readonly machines: Map<Text, Machine> = Map() }
 
@@ -44,12 +11,7 @@ pub spec fn is_same_report(a: Report, b: Report) -> Bool {
   a.machine == b.machine and a.generation == b.generation and a.sequence == b.sequence
 }
 
-pub spec fn Machine.has_seen(self, report: Report) -> Bool {
-  has_arrived(report.position(), @trackers)
-}
-
-pub spec fn Machine.slot(self, slot: Text) -> Slot { @slots.get(slot) else Slot.new(@emptyings) }
-pub spec fn Inbox.machine(self, name: Text) -> Machine { @machines.get(name) else Machine {} }
+pub spec fn Inbox.machine(self, name: Text) -> Machine { @machines.get(name) else Machine.new() }
 pub spec fn Inbox.slot(self, name: Text, slot: Text) -> Slot { @machine(name).slot(slot) }
 pub spec fn Inbox.stock(self, name: Text, slot: Text) -> Int { @slot(name, slot).stock() }
 
@@ -112,8 +74,7 @@ pub fn Inbox.is_new(self, report: Report) -> Bool {
   claim result == not @has_seen(report)
 
   machine = @machines.get(report.machine) else return true
-  tracker = machine.trackers.get(report.generation) else return true
-  tracker.is_new(report.sequence)
+  machine.is_new(report)
 }
 
 // True of a stocktake or an emptying whose later changes may be in an older version's count.
@@ -123,19 +84,6 @@ pub fn Inbox.cuts_off(self, report: Report) -> Bool {
   if report.effect is :change(_, _) { return false }
   machine = @machines.get(report.machine) else return false
   machine.cutoff is some(older) and report.position() < older
-}
-
-fn Machine.empty(edit self, position: Position) {
-  claim every slot: Text {
-    before = (old self).slot(slot)
-    @slots.has(slot) == (old @slots).has(slot)
-      and @slot(slot).subtotals == before.subtotals
-      and @slot(slot).stocktakes == before.stocktakes.including(Stocktake { position, quantity: 0 })
-  }
-
-  emptying = Stocktake { position, quantity: 0 }
-  @emptyings = @emptyings.including(emptying)
-  for _, edit slot in @slots { slot.take_stock(emptying) }
 }
 
 pub fn Inbox.apply(edit self, report: Report) -> Verdict {
@@ -198,24 +146,8 @@ pub fn Inbox.apply(edit self, report: Report) -> Verdict {
   }
 
   if @cuts_off(report) and @is_new(report) { return :before_cutoff }
-  edit machine = @machines.get_or_insert(report.machine, Machine {})
-  edit tracker = machine.trackers.get_or_insert(report.generation, Tracker.new())
-  if not tracker.admit(report.sequence) { return :duplicate }
-
-  position = report.position()
-  match report.effect {
-    :change(name, amount) => {
-      edit slot = machine.slots.get_or_insert(name, Slot.new(machine.emptyings))
-      slot.add(Subtotal { position, amount }, machine.trackers)
-    }
-    :stocktake(name, quantity) => {
-      edit slot = machine.slots.get_or_insert(name, Slot.new(machine.emptyings))
-      slot.take_stock(Stocktake { position, quantity })
-    }
-    :emptied => machine.empty(position)
-  }
-
-  :applied
+  edit machine = @machines.get_or_insert(report.machine, Machine.new())
+  if machine.admit(report) { :applied } else { :duplicate }
 }
 
 pub spec fn Inbox.accepts(self, report: Report) -> Bool {
@@ -347,21 +279,8 @@ pub fn Inbox.raise_cutoffs(edit self, batch: [Report]) {
 
   for report in batch {
     edit machine = @machines.get(report.machine) else panic("the report has been applied")
-    if is_later(report.position(), machine.cutoff) { machine.cutoff = report.position() }
+    machine.raise_cutoff(report.position())
   }
-}
-
-spec fn Machine.stands_for(self, start: Machine) -> Bool {
-  identical(@trackers, start.trackers)
-    and @cutoff == start.cutoff
-    and @slots.keys() == start.slots.keys()
-    and every slot: Text { @slot(slot).stands_for(start.slot(slot), @trackers) }
-}
-
-fn Machine.condense(edit self) {
-  claim @stands_for(old self)
-
-  for _, edit slot in @slots { slot.condense(@trackers) }
 }
 
 // True if nothing that arrives or is asked later can tell this from `start`.

@@ -1,6 +1,7 @@
 import random
 import ./model
 import ./samples { Sample, report }
+import ./tracker { Sequence }
 
 fn Inbox.count(self, name: Str, slot: Str) -> i128? {
   (try @machines.get(name)).slots.get(slot)?.count()
@@ -32,7 +33,7 @@ test "a count can go below zero, and beyond 64 bits" {
   expect inbox.count("m", "A") == i128(Int.min_value()) * 3
 }
 
-fn emptying(sequence: tracker.Sequence) -> Report {
+fn emptying(sequence: Sequence) -> Report {
   Report { machine: "m", generation: 1, sequence, effect: :emptied }
 }
 

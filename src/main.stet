@@ -3,8 +3,8 @@ import error
 import io
 import system
 import ./feed
-import ./inbox { Machine }
 import ./input
+import ./machine { Machine }
 import ./reports
 import ./store
 import ./views

@@ -10,7 +10,7 @@
 // type, and not the versions above. A batch from before stocktakes is the exception. It's a case of
 // its own in the store's Record, since replaying it also raises each machine's cutoff.
 import bytes { Bytes }
-import ./inbox { Machine }
+import ./machine { Machine }
 import ./reports { Effect, Generation, Position, Quantity, Report }
 import ./slot { Slot, Subtotal, Trackers, has_arrived, is_later }
 import ./tracker { Sequence, Tracker }

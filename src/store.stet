@@ -6,8 +6,9 @@
 import bytes { Bytes }
 import error
 import server/wal
-import ./inbox { Inbox, Machine, Verdict }
+import ./inbox { Inbox, Verdict }
 import ./log_files { Digest, LogFiles }
+import ./machine { Machine }
 import ./older_formats { ReportBeforeStocktakes }
 import ./reports { Report }
 

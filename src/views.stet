@@ -1,6 +1,6 @@
 // The lines that the counts, gaps and audit commands print. They're sorted, so they don't depend on
 // the order in which reports arrived.
-import ./inbox { Machine }
+import ./machine { Machine }
 import ./missing { Missing }
 import ./tracker { Gap }
 
