@@ -9,8 +9,7 @@ import ./tracker { Tracker }
 pub type Machine {
   pub readonly trackers: Trackers = Map(),
   pub readonly slots: Map<Text, Slot> = Map(),
-  // The latest report that a version without stocktakes saved. It kept no history up to there, so
-  // an earlier stocktake or emptying can't be applied.
+  // The latest report that a version without stocktakes saved (inbox/cutoff.stet).
   pub readonly cutoff: Position? = none,
   // The last two emptyings. A new slot starts with them, since its reports may have been delayed.
   pub readonly emptyings: Stocktakes = Stocktakes {},
