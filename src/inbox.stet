@@ -129,10 +129,6 @@ pub fn Inbox.restore(edit self, name: Str, take machine: Machine) -> Bool {
     @machines.get(name) is some(restored) and identical(restored, old machine)
   }
 
-  claim every report: Report {
-    if (old self).has_seen(report) { @has_seen(report) }
-  }
-
   // The other machines stay as they were.
   claim if result { @has_restored(old self, name, old machine) } else { identical(self, old self) }
 
