@@ -1,21 +1,101 @@
 // Feeds lines of reports to a store, and answers each one on standard output.
 import io
+import ./inbox { Verdict }
 import ./input { Input }
 import ./reports { Problem, Report }
 import ./store { Store }
 
 // A line that isn't blank. A report is named by its position in the batch.
-type Line = report(number: Size, at: Size) | rejected(number: Size, Problem)
+type Line = report(number: Size, at: Size) | unreadable(number: Size, Problem)
+
+// The lines that have arrived together, and the reports that were read from them.
+data Batch { lines: List<Line> = [], reports: List<Report> = [] }
+
+type Answer = acknowledged(report: read Report, Verdict) | rejected(number: Size, reason: Str)
 
 const before_cutoff = "it's earlier than a report that an older version saved"
 
 type Feed { lines_read: Size = 0, rejected: Size = 0 }
 
+// True if, in the calls so far, the parser or the store has turned a line down.
+pub spec fn is_any_line_rejected() -> Bool {
+  reports.parse failed _
+    or any Store.receive(_, _) returned verdicts { verdicts.has(:before_cutoff) }
+}
+
 spec fn line_count(text: [u8]) -> Int {
   text.count(byte => byte == '\n') + (if text.is_empty() or text.last() == '\n' { 0 } else { 1 })
 }
 
-// Saves the reports in these lines with one sync, and then answers them in order.
+spec fn Batch.has_line_for_each_report(self) -> Bool {
+  every at in 0..@reports.size {
+    any line in @lines { line is :report(_, named) and named == at }
+  }
+}
+
+// Numbers the lines on from those of the batch before.
+fn Feed.parse(edit self, text: [u8]) -> Batch {
+  claim (any line in result.lines { line is :unreadable(_, _) }) == reports.parse failed _
+  claim result.has_line_for_each_report()
+
+  var batch = Batch {}, rest = text
+  while not rest.is_empty() {
+    invariant @lines_read + line_count(rest) == old @lines_read + line_count(text)
+    invariant (any line in batch.lines { line is :unreadable(_, _) }) == reports.parse failed _
+    invariant batch.has_line_for_each_report()
+
+    size = if rest.find('\n') is some(newline) { newline + 1 } else { rest.size }
+    @lines_read += 1
+    parsed = reports.parse(rest[..size]) catch problem {
+      batch.lines.push(:unreadable(@lines_read, problem))
+      none
+    }
+
+    if parsed is some(report) {
+      batch.lines.push(:report(@lines_read, batch.reports.size))
+      batch.reports.push(report)
+    }
+
+    rest = rest[size..]
+  }
+
+  batch
+}
+
+fn Batch.answers(self, verdicts: [Verdict]) -> List<Answer> {
+  claim result.size == @lines.size and every index, line in @lines {
+    (result[index] is :rejected(_, _))
+      == (line is not :report(_, at) or verdicts.get(at) == :before_cutoff)
+  }
+
+  var answers = List<Answer>()
+  for line in @lines {
+    answers.push(match line {
+      :unreadable(number, problem) => :rejected(number, problem.message)
+      :report(number, at) if verdicts[at] is :before_cutoff => :rejected(number, before_cutoff)
+      :report(_, at) => :acknowledged(@reports[at], verdicts[at])
+    })
+  }
+
+  answers
+}
+
+fn text_of(answers: [Answer]) -> Text {
+  var text = ""
+  for answer in answers {
+    match answer {
+      // The verdict comes last, so that an answer that's cut short can't pass for another report's.
+      :acknowledged(report, verdict) => {
+        text.add("{report.machine} {report.generation} {report.sequence} {verdict.name}\n")
+      }
+      :rejected(number, reason) => text.add("line {number} rejected: {reason}\n")
+    }
+  }
+
+  text
+}
+
+// Saves the reports in these lines with one sync, and then answers the lines in order.
 fn Feed.handle(edit self, edit target: Store, text: [u8]) {
   claim before io.write_stdout(_) { Store.receive returned _ }
   claim Store.receive.calls.size == 1
@@ -24,9 +104,7 @@ fn Feed.handle(edit self, edit target: Store, text: [u8]) {
   // Both counts carry on from the batch before.
   claim @lines_read == old @lines_read + line_count(text)
   claim @rejected >= old @rejected
-  claim (@rejected > old @rejected)
-    == (reports.parse failed _
-      or any Store.receive(_, _) returned verdicts { verdicts.has(:before_cutoff) })
+  claim Store.receive failed _ or (@rejected > old @rejected) == is_any_line_rejected()
 
   // The store gets every report that was read, and nothing from a line that was rejected.
   claim before Store.receive(_, batch) {
@@ -41,45 +119,11 @@ fn Feed.handle(edit self, edit target: Store, text: [u8]) {
     }
   }
 
-  var batch = List<Report>(), lines = List<Line>(), rest = text
-  while not rest.is_empty() {
-    invariant @lines_read + line_count(rest) == old @lines_read + line_count(text)
-
-    size = if rest.find('\n') is some(newline) { newline + 1 } else { rest.size }
-    @lines_read += 1
-    parsed = reports.parse(rest[..size]) catch problem {
-      lines.push(:rejected(@lines_read, problem))
-      @rejected += 1
-      none
-    }
-
-    if parsed is some(report) {
-      lines.push(:report(@lines_read, batch.size))
-      batch.push(report)
-    }
-
-    rest = rest[size..]
-  }
-
-  verdicts = target.receive(batch)
-  @rejected += verdicts.count(verdict => verdict is :before_cutoff)
-  var answers = ""
-  for line in lines {
-    match line {
-      :report(number, at) if verdicts[at] is :before_cutoff => {
-        answers.add("line {number} rejected: {before_cutoff}\n")
-      }
-      // The verdict comes last, so that an answer that's cut short can't pass for another report's.
-      :report(_, at) => {
-        report = batch[at]
-        answers.add("{report.machine} {report.generation} {report.sequence} {verdicts[at].name}\n")
-      }
-      :rejected(number, problem) => answers.add("line {number} rejected: {problem.message}\n")
-    }
-  }
-
-  io.write_stdout(answers)
-  target.compact_if_due()
+  batch = @parse(text)
+  verdicts = target.receive(batch.reports)
+  answers = batch.answers(verdicts)
+  @rejected += answers.count(answer => answer is :rejected(_, _))
+  io.write_stdout(text_of(answers))
 }
 
 // Reads the input to its end, and returns the number of lines that were rejected. Whole lines are
@@ -88,11 +132,7 @@ pub fn run(edit target: Store, take source: Input) -> Size {
   claim never uses Stdout except [Feed.handle]
   claim if succeeds { last Input.next returned none }
   claim if succeeds { Store.finish returned _ }
-  claim if succeeds {
-    (result > 0)
-      == (reports.parse failed _
-        or any Store.receive(_, _) returned verdicts { verdicts.has(:before_cutoff) })
-  }
+  claim if succeeds { (result > 0) == is_any_line_rejected() }
 
   // A feed may be stopped while it waits, so it never waits with a compaction still to try.
   claim before Input.next(_) {
@@ -107,13 +147,18 @@ pub fn run(edit target: Store, take source: Input) -> Size {
     if chunk.find_last('\n') is some(newline) {
       pending.extend(chunk[..=newline])
       feed.handle(edit target, pending)
+      target.compact_if_due()
       pending = copy chunk[newline + 1..]
     } else {
       pending.extend(chunk)
     }
   }
 
-  if not pending.is_empty() { feed.handle(edit target, pending) }
+  if not pending.is_empty() {
+    feed.handle(edit target, pending)
+    target.compact_if_due()
+  }
+
   target.finish()
   feed.rejected
 }

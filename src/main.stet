@@ -5,7 +5,6 @@ import system
 import ./feed
 import ./input
 import ./machine { Machine }
-import ./reports
 import ./store
 import ./views
 
@@ -48,9 +47,7 @@ fn complain(exit_code: u8, message: Str) -> u8 {
 fn feed_store(folder: Path, file: Path?, options: FeedOptions) -> u8 {
   claim if succeeds { feed.run returned _ }
   claim if succeeds {
-    is_any_rejected = reports.parse failed _
-      or any store.Store.receive(_, _) returned verdicts { verdicts.has(:before_cutoff) }
-    result == if is_any_rejected { 1 } else { 0 }
+    result == if feed.is_any_line_rejected() { 1 } else { 0 }
   }
 
   source = input.open(file)  // This comes first, so that a mistyped name creates no store.
