@@ -17,6 +17,12 @@ type CheckedFile { file: io.File, at: Int, unread: Deque<Piece> }
 
 pub type Input = file(CheckedFile) | stream(io.Reader)
 
+// Where a file's first reading comes from.
+type Source = whole_file(io.Reader) | rest_of_stdin(RestOfStdin)
+
+// Nothing says where in its file this starts, so that's counted back once its end has been read.
+type RestOfStdin { size_read: Int = 0, start: Int = 0 }
+
 fn changed() -> error.Error { error.other("the input changed while it was being read") }
 
 // Opens standard input if there's no path.
@@ -25,14 +31,8 @@ pub fn open(path: Path?) -> Input {
   file = take opened else return open_rest_of_stdin()
   if file.stat().kind is not :file { return :stream(file.into_reader()) }
 
-  var unread = Deque<Piece>(), reader = file.reader()
-  {
-    while reader.next() is some(bytes) { unread.push_back(Piece.of(bytes)) }
-  } catch io.Error { reason: :busy, .. } {
-    fail changed()  // That's how a reader says that its file has shrunk.
-  }
-
-  :file(CheckedFile { file, at: 0, unread })
+  source = Source.whole_file(file.reader())
+  :file(first_reading(file, source))
 }
 
 // `io.open_stdin` takes a file for a stream if it's partly read, or open for writing too.
@@ -44,19 +44,45 @@ fn open_rest_of_stdin() -> Input {
   }
 
   file = take opened else return :stream(io.stdin())
+  :file(first_reading(file, :rest_of_stdin(RestOfStdin {})))
+}
 
-  // Nothing says where in the file the input starts, so that's counted back from its end.
-  var unread = Deque<Piece>(), size = 0
-  loop {
-    end = file.size()  // This comes before the last read, in case lines are appended after it.
-    bytes = io.read_stdin_chunk() else {
-      if end < size { fail changed() }
-      return :file(CheckedFile { file, at: end - size, unread })
-    }
-
-    unread.push_back(Piece.of(bytes))
-    size += bytes.size
+fn first_reading(take file: io.File, take source: Source) -> CheckedFile {
+  var unread = Deque<Piece>()
+  {
+    while source.next(file) is some(bytes) { unread.push_back(Piece.of(bytes)) }
+  } catch io.Error { reason: :busy, .. } {
+    fail changed()
   }
+
+  CheckedFile { file, at: source.start(), unread }
+}
+
+// Like any reader, this fails with `:busy` if the file has shrunk.
+fn Source.next(edit self, file: io.File) -> List<u8>? {
+  match edit self {
+    :whole_file(reader) => reader.next()
+    :rest_of_stdin(rest) => rest.next(file)
+  }
+}
+
+fn Source.start(self) -> Int {
+  match self {
+    :whole_file(_) => 0
+    :rest_of_stdin(rest) => rest.start
+  }
+}
+
+fn RestOfStdin.next(edit self, file: io.File) -> List<u8>? {
+  end = file.size()  // This comes before the last read, in case lines are appended after it.
+  bytes = io.read_stdin_chunk() else {
+    if end < @size_read { fail file.error(:busy) }
+    @start = end - @size_read
+    return none
+  }
+
+  @size_read += bytes.size
+  bytes
 }
 
 fn CheckedFile.next(edit self) -> List<u8>? {
