@@ -23,10 +23,26 @@ type Source = whole_file(io.Reader) | rest_of_stdin(RestOfStdin)
 // Nothing says where in its file this starts, so that's counted back once its end has been read.
 type RestOfStdin { size_read: Int = 0, start: Int = 0 }
 
+// True if a reader has been asked just once, and `chunk` is what it returned.
+spec fn is_one_read(chunk: [u8]?) -> Bool {
+  io.Reader.next.calls.size == 1 and last io.Reader.next returned bytes and bytes == chunk
+}
+
 fn changed() -> error.Error { error.other("the input changed while it was being read") }
 
 // Opens standard input if there's no path.
 pub fn open(path: Path?) -> Input {
+  // The first reading goes on to the file's end, and notes a piece for each read.
+  claim if succeeds and result is :file(checked) {
+    last Source.next returned none
+      and checked.unread.size == Source.next.calls.size - 1
+      and every Source.next(_, _) returned chunk {
+        if chunk is some(bytes) {
+          any piece in checked.unread { piece == Piece.of(bytes) }
+        }
+      }
+  }
+
   opened = if path is some(named) { io.open(named) } else { io.open_stdin() }
   file = take opened else return open_rest_of_stdin()
   if file.stat().kind is not :file { return :stream(file.into_reader()) }
@@ -60,6 +76,15 @@ fn first_reading(take file: io.File, take source: Source) -> CheckedFile {
 
 // Like any reader, this fails with `:busy` if the file has shrunk.
 fn Source.next(edit self, file: io.File) -> List<u8>? {
+  claim if succeeds {
+    match old self {
+      :whole_file(_) => is_one_read(result)
+      :rest_of_stdin(_) => io.read_stdin_chunk.calls.size == 1
+        and last io.read_stdin_chunk returned chunk
+        and chunk == result
+    }
+  }
+
   match edit self {
     :whole_file(reader) => reader.next()
     :rest_of_stdin(rest) => rest.next(file)
@@ -85,10 +110,17 @@ fn RestOfStdin.next(edit self, file: io.File) -> List<u8>? {
   bytes
 }
 
+// True if `chunk` has the size and checksum of the first piece that `start` had yet to read, and
+// just the other pieces are left. It's none only if there was no such piece.
+spec fn CheckedFile.has_handed_over(self, chunk: [u8]?, start: CheckedFile) -> Bool {
+  bytes = chunk else return start.unread.size == 0
+  start.unread.first() == Piece.of(bytes)
+    and @unread.size == start.unread.size - 1
+    and every at in 0..@unread.size { @unread[at] == start.unread[at + 1] }
+}
+
 fn CheckedFile.next(edit self) -> List<u8>? {
-  // A piece has the size and checksum that it had at first, and the input only ends after the last.
-  claim if succeeds and result is some(bytes) { (old @unread).first() == Piece.of(bytes) }
-  claim if succeeds { (result is none) == ((old @unread).size == 0) }
+  claim if succeeds { @has_handed_over(result, old self) }
 
   piece = try @unread.pop_front()
   bytes = @file.read_exact(@at, piece.size) else fail changed()
@@ -99,6 +131,14 @@ fn CheckedFile.next(edit self) -> List<u8>? {
 
 // Returns the next piece of the input, which may end partway through a line, or none at its end.
 pub fn Input.next(edit self) -> List<u8>? {
+  // No piece is skipped, and the input doesn't end before its file or its stream does.
+  claim if succeeds {
+    match old self {
+      :file(start) => self is :file(file) and file.has_handed_over(result, start)
+      :stream(_) => self is :stream(_) and is_one_read(result)
+    }
+  }
+
   match edit self {
     :file(file) => file.next()
     :stream(reader) => reader.next()
