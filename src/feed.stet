@@ -104,7 +104,7 @@ fn Feed.handle(edit self, edit target: Store, text: [u8]) {
   // Both counts carry on from the batch before.
   claim @lines_read == old @lines_read + line_count(text)
   claim @rejected >= old @rejected
-  claim Store.receive failed _ or (@rejected > old @rejected) == is_any_line_rejected()
+  claim (fails and Store.receive failed _) or (@rejected > old @rejected) == is_any_line_rejected()
 
   // The store gets every report that was read, and nothing from a line that was rejected.
   claim before Store.receive(_, batch) {
@@ -144,6 +144,8 @@ pub fn run(edit target: Store, take source: Input) -> Size {
 
   var feed = Feed {}, pending = List<u8>()
   while source.next() is some(chunk) {
+    invariant (feed.rejected > 0) == is_any_line_rejected()
+
     if chunk.find_last('\n') is some(newline) {
       pending.extend(chunk[..=newline])
       feed.handle(edit target, pending)
