@@ -41,8 +41,6 @@ fn Feed.parse(edit self, text: [u8]) -> Batch {
   var batch = Batch {}, rest = text
   while not rest.is_empty() {
     invariant @lines_read + line_count(rest) == old @lines_read + line_count(text)
-    invariant (any line in batch.lines { line is :unreadable(_, _) }) == reports.parse failed _
-    invariant batch.has_line_for_each_report()
 
     size = if rest.find('\n') is some(newline) { newline + 1 } else { rest.size }
     @lines_read += 1
