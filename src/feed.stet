@@ -66,16 +66,11 @@ fn Batch.answers(self, verdicts: [Verdict]) -> List<Answer> {
       == (line is not :report(_, at) or verdicts.get(at) == :before_cutoff)
   }
 
-  var answers = List<Answer>()
-  for line in @lines {
-    answers.push(match line {
-      :unreadable(number, problem) => :rejected(number, problem.message)
-      :report(number, at) if verdicts[at] is :before_cutoff => :rejected(number, before_cutoff)
-      :report(_, at) => :acknowledged(@reports[at], verdicts[at])
-    })
-  }
-
-  answers
+  @lines.map(line => match line {
+    :unreadable(number, problem) => :rejected(number, problem.message)
+    :report(number, at) if verdicts[at] is :before_cutoff => :rejected(number, before_cutoff)
+    :report(_, at) => :acknowledged(@reports[at], verdicts[at])
+  })
 }
 
 fn text_of(answers: [Answer]) -> Text {

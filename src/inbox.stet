@@ -86,7 +86,7 @@ pub fn Inbox.apply(edit self, report: Report) -> Verdict {
   }
 
   if @cuts_off(report) and @is_new(report) { return :before_cutoff }
-  edit machine = @machines.get_or_insert(report.machine, Machine.new())
+  edit machine = @machines.get_or_insert_by(report.machine, Machine.new)
   if machine.admit(report) { :applied } else { :duplicate }
 }
 

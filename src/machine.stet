@@ -64,17 +64,17 @@ fn Machine.empty(edit self, position: Position) {
 // Applies the report, or returns false if its number has arrived before. Inbox.apply's claims say
 // what that does.
 pub fn Machine.admit(edit self, report: Report) -> Bool {
-  edit tracker = @trackers.get_or_insert(report.generation, Tracker.new())
+  edit tracker = @trackers.get_or_insert_by(report.generation, Tracker.new)
   if not tracker.admit(report.sequence) { return false }
 
   position = report.position()
   match report.effect {
     :change(name, amount) => {
-      edit slot = @slots.get_or_insert(name, Slot.new(@emptyings))
+      edit slot = @slots.get_or_insert_by(name, () => Slot.new(@emptyings))
       slot.add(Subtotal { position, amount }, @trackers)
     }
     :stocktake(name, quantity) => {
-      edit slot = @slots.get_or_insert(name, Slot.new(@emptyings))
+      edit slot = @slots.get_or_insert_by(name, () => Slot.new(@emptyings))
       slot.take_stock(Stocktake { position, quantity })
     }
     :emptied => @empty(position)
